@@ -1,0 +1,39 @@
+// How much longer a translation is expected to be. Short labels grow the most for their size.
+
+// The number of characters of padding for a branch with this many visible characters.
+pub table padding(length: Size) -> Size {
+  0..=10  => length
+  11..=15 => 11
+  16..=20 => 14
+  21..=30 => 17
+  31..=50 => 20
+  51..=70 => 21
+  else    => (length * 3).ceil_div(10)
+}
+
+// A branch grows by at least 30%, so that a tight screen shows, and at most doubles.
+claim every length: Size { 3 * length <= 10 * padding(length) <= 10 * length }
+
+// A longer text never gets less padding, as it would at the edges of a table of percentages.
+claim every shorter: Size, longer: Size {
+  if shorter <= longer { padding(shorter) <= padding(longer) }
+}
+
+test padding {
+  0    => 0
+  1    => 1
+  10   => 10
+  11   => 11
+  15   => 11
+  16   => 14
+  20   => 14
+  21   => 17
+  30   => 17
+  31   => 20
+  50   => 20
+  51   => 21
+  70   => 21
+  71   => 22
+  1000 => 300
+  1001 => 301
+}
