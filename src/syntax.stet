@@ -1,0 +1,138 @@
+// The catalog's syntax, as a state table that's read a byte at a time, with no lookahead.
+import arrays
+import ./problems { Problem }
+
+pub type State =
+  | line_start
+  | after_cr  // An LF here is part of the same line break.
+  | bom_2     // Before the second byte of a byte order mark.
+  | bom_3
+  | indent
+  | comment
+  | key
+  | after_key
+  | before_message
+  | text
+  | escape
+  | hex_4  // \uXXXX needs four more digits.
+  | hex_3
+  | hex_2
+  | hex_1
+  | tail_3  // A UTF-8 character needs three more bytes.
+  | tail_2
+  | tail_1
+  | after_e0  // These four first bytes of a UTF-8 character limit its second.
+  | after_ed
+  | after_f0
+  | after_f4
+  | malformed  // The rest of a line that has had a problem.
+
+// What the translator does with a byte. One that it "leaves" is read again in the next state.
+pub type Action =
+  | leave                  // Only changes the state.
+  | keep                   // Copies it.
+  | keep_margin            // Copies it, as the last byte before column 1.
+  | accent                 // Writes its lookalike, as one visible character.
+  | begin_token            // Copies it, and remembers its column.
+  | begin_character        // Begins a token that's one visible character: an escape, or UTF-8.
+  | begin_message          // Writes the opening bracket, and leaves it.
+  | end_message            // Pads the message, writes the closing bracket and ends the line.
+  | end_line               // Copies it, and forgets the line.
+  | reject(Problem)        // Reports a problem at this byte, and leaves it.
+  | reject_token(Problem)  // Reports a problem where its token began, and leaves it.
+
+pub data Step { action: Action, next: State }
+
+fn go(action: Action, next: State) -> Step { Step { action, next } }
+fn keep(next: State) -> Step { go(:keep, next) }
+fn reject(problem: Problem) -> Step { go(:reject(problem), :malformed) }
+fn reject_token(problem: Problem) -> Step { go(:reject_token(problem), :malformed) }
+
+// The groups of bytes that many rows treat alike. A `tail` continues a UTF-8 character.
+type Class = blank | name | tail | other
+
+table classify(byte: u8) -> Class {
+  ' ' or '\t' => :blank
+  'a'..='z' or 'A'..='Z' or '0'..='9' or '_' or '.' or '-' => :name
+  0x80..=0xBF => :tail
+  else        => :other
+}
+
+// The first row that matches applies.
+table rule(state: State, class: Class, byte: u8) -> Step {
+  // A line's start. A byte order mark may begin any line, so that catalogs can be joined.
+  :after_cr                     | _      | '\n'               => go(:keep_margin, :line_start)
+  :line_start or :after_cr      | _      | 0xEF               => go(:begin_token, :bom_2)
+  :bom_2                        | _      | 0xBB               => keep(:bom_3)
+  :bom_3                        | _      | 0xBF               => go(:keep_margin, :indent)
+  :bom_2 or :bom_3              | _      | _                  => reject_token(:expected_key)
+  :line_start or :after_cr      | _      | _                  => go(:leave, :indent)
+
+  :indent                       | :blank | _                  => keep(:indent)
+  :indent                       | :name  | _                  => keep(:key)
+  :indent                       | _      | '#'                => keep(:comment)
+
+  :key                          | :name  | _                  => keep(:key)
+  :key or :after_key            | :blank | _                  => keep(:after_key)
+  :key or :after_key            | _      | '='                => keep(:before_message)
+  :key or :after_key            | _      | _                  => reject(:expected_equals)
+  :before_message               | :blank | _                  => keep(:before_message)
+  :before_message               | _      | _                  => go(:begin_message, :text)
+
+  // Text.
+  :text                         | _      | '\n'               => go(:end_message, :line_start)
+  :text                         | _      | '\r'               => go(:end_message, :after_cr)
+  :text                         | _      | '\\'               => go(:begin_character, :escape)
+  :text                         | _      | 0x00..=0x7F        => go(:accent, :text)
+  :text                         | _      | 0xC2..=0xDF        => go(:begin_character, :tail_1)
+  :text                         | _      | 0xE0               => go(:begin_character, :after_e0)
+  :text                         | _      | 0xED               => go(:begin_character, :after_ed)
+  :text                         | _      | 0xE1..=0xEF        => go(:begin_character, :tail_2)
+  :text                         | _      | 0xF0               => go(:begin_character, :after_f0)
+  :text                         | _      | 0xF1..=0xF3        => go(:begin_character, :tail_3)
+  :text                         | _      | 0xF4               => go(:begin_character, :after_f4)
+  :text                         | _      | _                  => reject(:not_utf8)
+
+  :tail_3                       | :tail  | _                  => keep(:tail_2)
+  :tail_2                       | :tail  | _                  => keep(:tail_1)
+  :tail_1                       | :tail  | _                  => keep(:text)
+  :tail_3 or :tail_2 or :tail_1 | _      | _                  => reject_token(:not_utf8)
+  :after_e0                     | _      | 0xA0..=0xBF        => keep(:tail_1)
+  :after_ed                     | _      | 0x80..=0x9F        => keep(:tail_1)
+  :after_e0 or :after_ed        | _      | _                  => reject_token(:not_utf8)
+  :after_f0                     | _      | 0x90..=0xBF        => keep(:tail_2)
+  :after_f4                     | _      | 0x80..=0x8F        => keep(:tail_2)
+  :after_f0 or :after_f4        | _      | _                  => reject_token(:not_utf8)
+
+  // Escapes.
+  :escape                       | _      | '{' or '}' or '#'  => keep(:text)
+  :escape                       | _      | '\\' or 'n' or 't' => keep(:text)
+  :escape                       | _      | 'u'                => keep(:hex_4)
+  :escape                       | _      | _                  => reject_token(:bad_escape)
+  :hex_4                        | _      | _                  => keep_hex_digit(byte, :hex_3)
+  :hex_3                        | _      | _                  => keep_hex_digit(byte, :hex_2)
+  :hex_2                        | _      | _                  => keep_hex_digit(byte, :hex_1)
+  :hex_1                        | _      | _                  => keep_hex_digit(byte, :text)
+
+  // In the states that are left, a line may end anywhere.
+  _                             | _      | '\n'               => go(:end_line, :line_start)
+  _                             | _      | '\r'               => go(:end_line, :after_cr)
+
+  :indent                       | _      | _                  => reject(:expected_key)
+  :comment                      | _      | _                  => keep(:comment)
+
+  :malformed                    | _      | _                  => keep(:malformed)
+}
+
+fn keep_hex_digit(byte: u8, next: State) -> Step {
+  if byte.to_digit(16) is none { reject_token(:bad_escape) } else { keep(next) }
+}
+
+fn step_by_rule(state: State, byte: u8) -> Step { rule(state, classify(byte), byte) }
+
+// The rules, worked out for every state and byte when the program is built.
+const steps: [[Step; 256]; State.all.size] = arrays.filled_by(state => {
+  arrays.filled_by(byte => step_by_rule(State.all[state], u8(byte)))
+})
+
+pub fn State.step(self, byte: u8) -> Step { steps[Int(self)][byte] }
