@@ -1,0 +1,109 @@
+// Runs the state table over a catalog that arrives in pieces, and writes the test catalog.
+import ./growth
+import ./output { Output }
+import ./problems { Problem, Report }
+import ./syntax { State }
+
+// The most that one action writes, apart from padding.
+const max_action_bytes = 4
+
+pub type Translator {
+  output: Output,
+  state: State = :line_start,
+  line: Int = 1,
+  column: Int = 1,  // The column of the next character.
+  token_column: Int = 1,
+  visible_length: Size = 0,
+}
+
+pub fn Translator.new() -> Translator { Translator { output: Output.new() } }
+
+// Translates the next piece of the catalog, which may be cut anywhere. All of its output has been
+// passed to `write` when this returns.
+pub fn Translator.feed<E>(edit self, input: [u8], write: fn([u8]) fails E, report: fn(Report)) {
+  @scan(input, write, report)
+  @output.flush(write)
+}
+
+// Ends the last line as a line break would, without adding one to the output.
+pub fn Translator.finish<E>(take self, write: fn([u8]) fails E, report: fn(Report)) {
+  @scan("\n", write, report)
+  @output.drop_last()
+  @output.flush(write)
+}
+
+fn Translator.scan<E>(edit self, input: [u8], write: fn([u8]) fails E, report: fn(Report)) {
+  var at = 0
+  while at < input.size {
+    byte = input[at]
+    step = @state.step(byte)
+    @state = step.next
+    @output.make_room(max_action_bytes, write)
+
+    // An action that leaves the byte for the next state ends with `continue`.
+    match step.action {
+      :leave => continue
+      :keep => @keep(byte)
+      :keep_margin => {
+        @output.put(byte)
+        @column = 1
+      }
+      :accent => {
+        @output.put_accented(byte)
+        @column += 1
+        @visible_length += 1
+      }
+      :begin_token => @begin_token(byte)
+      :begin_character => {
+        @begin_token(byte)
+        @visible_length += 1
+      }
+      :begin_message => {
+        @output.put('[')
+        continue
+      }
+      :end_message => {
+        @pad(write)
+        @output.put(']')
+        @end_line(byte)
+      }
+      :end_line => @end_line(byte)
+      :reject(problem) => {
+        @reject(problem, @column, report)
+        continue
+      }
+      :reject_token(problem) => {
+        @reject(problem, @token_column, report)
+        continue
+      }
+    }
+
+    at += 1
+  }
+}
+
+fn Translator.keep(edit self, byte: u8) {
+  @output.put(byte)
+  @column += Int(byte is not 0x80..=0xBF)
+}
+
+fn Translator.begin_token(edit self, byte: u8) {
+  @token_column = @column
+  @keep(byte)
+}
+
+fn Translator.pad<E>(edit self, write: fn([u8]) fails E) {
+  @output.pad(growth.padding(@visible_length), write)
+  @output.make_room(max_action_bytes, write)
+}
+
+fn Translator.end_line(edit self, line_break: u8) {
+  @output.put(line_break)
+  @line += 1
+  @column = 1
+  @visible_length = 0
+}
+
+fn Translator.reject(self, problem: Problem, column: Int, report: fn(Report)) {
+  report(Report { line: @line, column, problem })
+}

@@ -1,0 +1,56 @@
+data Outcome { catalog: List<u8>, reports: List<Report> }
+
+fn run(input: [u8], piece_size: Int = 1 << 20) -> Outcome {
+  var translator = Translator.new(), catalog = List<u8>(), reports = List<Report>()
+  for piece in input.chunks(piece_size) {
+    translator.feed(piece, bytes => catalog.extend(bytes), report => reports.push(report))
+  }
+
+  translator.finish(bytes => catalog.extend(bytes), report => reports.push(report))
+  Outcome { catalog, reports }
+}
+
+// The test catalog, or none if anything was reported.
+fn translated(input: Str) -> Text? {
+  outcome = run(input)
+  if outcome.reports.is_empty() { outcome.catalog.into_text() } else { none }
+}
+
+fn reported(input: [u8]) -> Text {
+  run(input).reports.map(report => "{report.line}:{report.column} {report.problem.name}").join(", ")
+}
+
+test "a message is accented, padded and bracketed" {
+  expect translated("save = Save") == "save = [Šåṽé~~~~]"
+  expect translated("\ta.B_9-x\t=\tOK ") == "\ta.B_9-x\t=\t[ÖĶ ~~~]"
+  expect translated("empty=") == "empty=[]"
+}
+
+test "padding comes in words, and doesn't end with a space" {
+  expect translated("k=12345678") == "k=[12345678~~~~~~~~]"
+  expect translated("k=123456789") == "k=[123456789~~~~~~~ ~]"
+}
+
+test "an escape or a character of several bytes is kept, and counts as one" {
+  expect translated(`k=\n\t\\\{\}\#\u00aF`) == `k=[\n\t\\\{\}\#\u00aF~~~~~~~]`
+  expect translated("k=ß€😀") == "k=[ß€😀~~~]"
+}
+
+test "comments, blank lines, line breaks and byte order marks are kept" {
+  expect translated("") == ""
+  expect translated(" # a \{note\n \n") == " # a \{note\n \n"
+  expect translated("a=1\r\nb=2\rc=3\n") == "a=[1~]\r\nb=[2~]\rc=[3~]\n"
+  expect translated("\u{FEFF}# note\n\u{FEFF}a=1") == "\u{FEFF}# note\n\u{FEFF}a=[1~]"
+}
+
+test "a problem is reported by its line, and its column in characters" {
+  expect reported("= x") == "1:1 expected_key"
+  expect reported("\u{FEFF}= x") == "1:1 expected_key"
+  expect reported("\r\n\r\r\ntwo words = x\nkey") == "4:5 expected_equals, 5:4 expected_equals"
+  expect reported(`k=€€\u12`) == "1:5 bad_escape"
+  expect reported(concat(["k=caf", [0xE9], " au lait"])) == "1:6 not_utf8"
+}
+
+test "the rest of a malformed line is copied, and the next line is whole" {
+  expect run("a=x\\q y\\\nb=x").catalog == "a=[ẋ\\q y\\\nb=[ẋ~]".bytes
+}
