@@ -1,10 +1,15 @@
 // What can be wrong with a line of a catalog.
 
-pub table Problem | message: Str {
-  expected_key    | "expected a key"
-  expected_equals | "expected '=' after the key"
-  not_utf8        | "this isn't valid UTF-8"
-  bad_escape      | `expected one of \{ \} \# \\ \n \t \uXXXX`
+pub table Problem   | message: Str {
+  expected_key      | "expected a key"
+  expected_equals   | "expected '=' after the key"
+  not_utf8          | "this isn't valid UTF-8"
+  bad_escape        | `expected one of \{ \} \# \\ \n \t \uXXXX`
+  unclosed_brace    | `this '{' is never closed`
+  stray_brace       | `this '}' closes nothing`
+  too_deep          | "more than 64 braces are open"
+  expected_name     | "expected a placeholder's name"
+  expected_name_end | `expected '}' or ',' after the placeholder's name`
 }
 
 // Lines and columns start at 1, and a column counts characters.

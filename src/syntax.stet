@@ -25,7 +25,11 @@ pub type State =
   | after_ed
   | after_f0
   | after_f4
+  | before_name
+  | name
+  | after_name
   | malformed  // The rest of a line that has had a problem.
+  | malformed_escape
 
 // What the translator does with a byte. One that it "leaves" is read again in the next state.
 pub type Action =
@@ -35,6 +39,8 @@ pub type Action =
   | accent                 // Writes its lookalike, as one visible character.
   | begin_token            // Copies it, and remembers its column.
   | begin_character        // Begins a token that's one visible character: an escape, or UTF-8.
+  | open_brace             // Copies it, and pushes a scope.
+  | close_brace            // Copies it, and pops a scope if there is one.
   | begin_message          // Writes the opening bracket, and leaves it.
   | end_message            // Pads the message, writes the closing bracket and ends the line.
   | end_line               // Copies it, and forgets the line.
@@ -83,6 +89,8 @@ table rule(state: State, class: Class, byte: u8) -> Step {
   :text                         | _      | '\n'               => go(:end_message, :line_start)
   :text                         | _      | '\r'               => go(:end_message, :after_cr)
   :text                         | _      | '\\'               => go(:begin_character, :escape)
+  :text                         | _      | '{'                => go(:open_brace, :before_name)
+  :text                         | _      | '}'                => reject(:stray_brace)
   :text                         | _      | 0x00..=0x7F        => go(:accent, :text)
   :text                         | _      | 0xC2..=0xDF        => go(:begin_character, :tail_1)
   :text                         | _      | 0xE0               => go(:begin_character, :after_e0)
@@ -114,14 +122,27 @@ table rule(state: State, class: Class, byte: u8) -> Step {
   :hex_2                        | _      | _                  => keep_hex_digit(byte, :hex_1)
   :hex_1                        | _      | _                  => keep_hex_digit(byte, :text)
 
-  // In the states that are left, a line may end anywhere.
+  // In the states that are left, a line may end anywhere. That reports the braces that are open.
   _                             | _      | '\n'               => go(:end_line, :line_start)
   _                             | _      | '\r'               => go(:end_line, :after_cr)
 
   :indent                       | _      | _                  => reject(:expected_key)
   :comment                      | _      | _                  => keep(:comment)
 
+  // A placeholder.
+  :before_name                  | :blank | _                  => keep(:before_name)
+  :before_name or :name         | :name  | _                  => keep(:name)
+  :before_name                  | _      | _                  => reject(:expected_name)
+  :name or :after_name          | :blank | _                  => keep(:after_name)
+  :name or :after_name          | _      | '}'                => go(:close_brace, :text)
+  :name or :after_name          | _      | _                  => reject(:expected_name_end)
+
+  // Braces are still paired after a problem, since a missing one is often its cause.
+  :malformed                    | _      | '{'                => go(:open_brace, :malformed)
+  :malformed                    | _      | '}'                => go(:close_brace, :malformed)
+  :malformed                    | _      | '\\'               => keep(:malformed_escape)
   :malformed                    | _      | _                  => keep(:malformed)
+  :malformed_escape             | _      | _                  => keep(:malformed)
 }
 
 fn keep_hex_digit(byte: u8, next: State) -> Step {

@@ -1,5 +1,6 @@
 // Runs the state table over a catalog that arrives in pieces, and writes the test catalog.
 import ./growth
+import ./nesting { Nesting, max_depth }
 import ./output { Output }
 import ./problems { Problem, Report }
 import ./syntax { State }
@@ -9,14 +10,16 @@ const max_action_bytes = 4
 
 pub type Translator {
   output: Output,
+  nesting: Nesting,
   state: State = :line_start,
   line: Int = 1,
   column: Int = 1,  // The column of the next character.
   token_column: Int = 1,
-  visible_length: Size = 0,
 }
 
-pub fn Translator.new() -> Translator { Translator { output: Output.new() } }
+pub fn Translator.new() -> Translator {
+  Translator { output: Output.new(), nesting: Nesting.new() }
+}
 
 // Translates the next piece of the catalog, which may be cut anywhere. All of its output has been
 // passed to `write` when this returns.
@@ -51,23 +54,38 @@ fn Translator.scan<E>(edit self, input: [u8], write: fn([u8]) fails E, report: f
       :accent => {
         @output.put_accented(byte)
         @column += 1
-        @visible_length += 1
+        @nesting.innermost.visible_length += 1
       }
       :begin_token => @begin_token(byte)
       :begin_character => {
         @begin_token(byte)
-        @visible_length += 1
+        @nesting.innermost.visible_length += 1
+      }
+      :open_brace => {
+        if @nesting.depth == max_depth and @state is not :malformed {
+          @reject(:too_deep, @column, report)
+        }
+
+        @nesting.open(@column)
+        @keep(byte)
+      }
+      :close_brace => {
+        if @nesting.depth > 0 { @nesting.close() }
+        @keep(byte)
       }
       :begin_message => {
         @output.put('[')
         continue
       }
       :end_message => {
-        @pad(write)
-        @output.put(']')
-        @end_line(byte)
+        if @nesting.depth == 0 {
+          @pad(write)
+          @output.put(']')
+        }
+
+        @end_line(byte, report)
       }
-      :end_line => @end_line(byte)
+      :end_line => @end_line(byte, report)
       :reject(problem) => {
         @reject(problem, @column, report)
         continue
@@ -93,17 +111,19 @@ fn Translator.begin_token(edit self, byte: u8) {
 }
 
 fn Translator.pad<E>(edit self, write: fn([u8]) fails E) {
-  @output.pad(growth.padding(@visible_length), write)
+  @output.pad(growth.padding(@nesting.innermost.visible_length), write)
   @output.make_room(max_action_bytes, write)
 }
 
-fn Translator.end_line(edit self, line_break: u8) {
+fn Translator.end_line(edit self, line_break: u8, report: fn(Report)) {
+  @nesting.clear(column => report(Report { line: @line, column, problem: :unclosed_brace }))
   @output.put(line_break)
   @line += 1
   @column = 1
-  @visible_length = 0
 }
 
-fn Translator.reject(self, problem: Problem, column: Int, report: fn(Report)) {
+// The rest of the line is then copied as it is.
+fn Translator.reject(edit self, problem: Problem, column: Int, report: fn(Report)) {
   report(Report { line: @line, column, problem })
+  @state = :malformed
 }

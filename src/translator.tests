@@ -54,3 +54,23 @@ test "a problem is reported by its line, and its column in characters" {
 test "the rest of a malformed line is copied, and the next line is whole" {
   expect run("a=x\\q y\\\nb=x").catalog == "a=[ẋ\\q y\\\nb=[ẋ~]".bytes
 }
+
+test "a placeholder is kept, and isn't visible" {
+  expect translated(`k=Hi {name}, { user.id }{0}`) == `k=[Ĥî {name}, { user.id }{0}~~~~~]`
+  expect translated(`k=\{a\}`) == `k=[\{å\}~~~]`
+}
+
+test reported {
+  `k={}`                   => "1:4 expected_name"
+  `k={a b}`                => "1:6 expected_name_end"
+  `k=a}`                   => "1:4 stray_brace"
+  `k=é {name`              => "1:5 unclosed_brace"
+  `k=Hi {name and {other}` => "1:12 expected_name_end, 1:6 unclosed_brace"
+  `k=}} \{ {\} \\{`        => "1:3 stray_brace, 1:9 unclosed_brace, 1:15 unclosed_brace"
+}
+
+test "an unclosed brace isn't closed by the next message" {
+  input = "a=x \{name\nb=x\nc=}"
+  expect run(input).catalog == "a=[ẋ \{name\nb=[ẋ~]\nc=[}".bytes
+  expect reported(input) == "1:5 unclosed_brace, 3:3 stray_brace"
+}
