@@ -6,6 +6,7 @@ pub const max_depth = 64
 pub data Scope {
   column: Int = 0,           // Where its brace opened.
   visible_length: Size = 0,  // This leaves out the scopes inside it.
+  has_other: Bool = false,   // Whether this is a plural that has had an `other` selector.
 }
 
 // Braces beyond `max_depth` are only counted, so that the ones around them still pair up.

@@ -10,6 +10,11 @@ pub table Problem   | message: Str {
   too_deep          | "more than 64 braces are open"
   expected_name     | "expected a placeholder's name"
   expected_name_end | `expected '}' or ',' after the placeholder's name`
+  expected_plural   | "expected 'plural'"
+  expected_comma    | "expected ',' after 'plural'"
+  expected_selector | "expected zero, one, two, few, many, other or =N"
+  expected_branch   | `expected '{' after the selector`
+  missing_other     | "this plural has no 'other' branch"
 }
 
 // Lines and columns start at 1, and a column counts characters.

@@ -28,23 +28,38 @@ pub type State =
   | before_name
   | name
   | after_name
+  | before_kind
+  | kind  // The word that has to be "plural".
+  | after_kind
+  | before_selector
+  | category  // A selector such as "one".
+  | before_number
+  | number  // The digits of a selector such as "=1".
+  | after_selector
   | malformed  // The rest of a line that has had a problem.
   | malformed_escape
 
 // What the translator does with a byte. One that it "leaves" is read again in the next state.
 pub type Action =
-  | leave                  // Only changes the state.
-  | keep                   // Copies it.
-  | keep_margin            // Copies it, as the last byte before column 1.
-  | accent                 // Writes its lookalike, as one visible character.
-  | begin_token            // Copies it, and remembers its column.
-  | begin_character        // Begins a token that's one visible character: an escape, or UTF-8.
-  | open_brace             // Copies it, and pushes a scope.
-  | close_brace            // Copies it, and pops a scope if there is one.
-  | begin_message          // Writes the opening bracket, and leaves it.
-  | end_message            // Pads the message, writes the closing bracket and ends the line.
-  | end_line               // Copies it, and forgets the line.
-  | reject(Problem)        // Reports a problem at this byte, and leaves it.
+  | leave  // Only changes the state.
+  | keep  // Copies it.
+  | keep_margin  // Copies it, as the last byte before column 1.
+  | accent  // Writes its lookalike, as one visible character.
+  | begin_token  // Copies it, and remembers its column.
+  | begin_character  // Begins a token that's one visible character: an escape, or UTF-8.
+  | number_sign  // Copies it. In a branch it stands for the count, and elsewhere it's visible.
+  | begin_word  // Begins a token that should be a keyword.
+  | extend_word  // Copies it, and adds it to the word.
+  | end_kind  // Checks that the word is "plural", and leaves it.
+  | end_category  // Checks that the word is a plural category, and leaves it.
+  | open_brace  // Copies it, and pushes a scope.
+  | close_brace  // Copies it, and pops a scope if there is one.
+  | close_branch  // Pads the branch, and closes its brace.
+  | close_plural  // Checks that there was an `other` branch, and closes the brace.
+  | begin_message  // Writes the opening bracket, and leaves it.
+  | end_message  // Pads the message, writes the closing bracket and ends the line.
+  | end_line  // Copies it, and forgets the line.
+  | reject(Problem)  // Reports a problem at this byte, and leaves it.
   | reject_token(Problem)  // Reports a problem where its token began, and leaves it.
 
 pub data Step { action: Action, next: State }
@@ -90,7 +105,8 @@ table rule(state: State, class: Class, byte: u8) -> Step {
   :text                         | _      | '\r'               => go(:end_message, :after_cr)
   :text                         | _      | '\\'               => go(:begin_character, :escape)
   :text                         | _      | '{'                => go(:open_brace, :before_name)
-  :text                         | _      | '}'                => reject(:stray_brace)
+  :text                         | _      | '}'                => go(:close_branch, :before_selector)
+  :text                         | _      | '#'                => go(:number_sign, :text)
   :text                         | _      | 0x00..=0x7F        => go(:accent, :text)
   :text                         | _      | 0xC2..=0xDF        => go(:begin_character, :tail_1)
   :text                         | _      | 0xE0               => go(:begin_character, :after_e0)
@@ -135,7 +151,32 @@ table rule(state: State, class: Class, byte: u8) -> Step {
   :before_name                  | _      | _                  => reject(:expected_name)
   :name or :after_name          | :blank | _                  => keep(:after_name)
   :name or :after_name          | _      | '}'                => go(:close_brace, :text)
+  :name or :after_name          | _      | ','                => keep(:before_kind)
   :name or :after_name          | _      | _                  => reject(:expected_name_end)
+
+  // A plural. Each of its branches is text, and returns to :before_selector.
+  :before_kind                  | :blank | _                  => keep(:before_kind)
+  :before_kind                  | :name  | _                  => go(:begin_word, :kind)
+  :before_kind                  | _      | _                  => reject(:expected_plural)
+  :kind                         | :name  | _                  => go(:extend_word, :kind)
+  :kind                         | _      | _                  => go(:end_kind, :after_kind)
+  :after_kind                   | :blank | _                  => keep(:after_kind)
+  :after_kind                   | _      | ','                => keep(:before_selector)
+  :after_kind                   | _      | _                  => reject(:expected_comma)
+
+  :before_selector              | :blank | _                  => keep(:before_selector)
+  :before_selector              | :name  | _                  => go(:begin_word, :category)
+  :before_selector              | _      | '='                => go(:begin_token, :before_number)
+  :before_selector              | _      | '}'                => go(:close_plural, :text)
+  :before_selector              | _      | _                  => reject(:expected_selector)
+  :category                     | :name  | _                  => go(:extend_word, :category)
+  :category                     | _      | _                  => go(:end_category, :after_selector)
+  :before_number or :number     | _      | '0'..='9'          => keep(:number)
+  :before_number                | _      | _                  => reject_token(:expected_selector)
+  :number                       | :name  | _                  => reject_token(:expected_selector)
+  :number or :after_selector    | :blank | _                  => keep(:after_selector)
+  :number or :after_selector    | _      | '{'                => go(:open_brace, :text)
+  :number or :after_selector    | _      | _                  => reject(:expected_branch)
 
   // Braces are still paired after a problem, since a missing one is often its cause.
   :malformed                    | _      | '{'                => go(:open_brace, :malformed)

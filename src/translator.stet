@@ -1,5 +1,6 @@
 // Runs the state table over a catalog that arrives in pieces, and writes the test catalog.
 import ./growth
+import ./keywords { Word }
 import ./nesting { Nesting, max_depth }
 import ./output { Output }
 import ./problems { Problem, Report }
@@ -15,6 +16,7 @@ pub type Translator {
   line: Int = 1,
   column: Int = 1,  // The column of the next character.
   token_column: Int = 1,
+  word: Word = keywords.empty,
 }
 
 pub fn Translator.new() -> Translator {
@@ -61,6 +63,27 @@ fn Translator.scan<E>(edit self, input: [u8], write: fn([u8]) fails E, report: f
         @begin_token(byte)
         @nesting.innermost.visible_length += 1
       }
+      :number_sign => {
+        @keep(byte)
+        if @nesting.depth == 0 { @nesting.innermost.visible_length += 1 }
+      }
+      :begin_word => {
+        @begin_token(byte)
+        @word = keywords.empty.followed_by(byte)
+      }
+      :extend_word => {
+        @keep(byte)
+        @word = @word.followed_by(byte)
+      }
+      :end_kind => {
+        if @word != keywords.plural { @reject(:expected_plural, @token_column, report) }
+        continue
+      }
+      :end_category => {
+        if @word == keywords.other { @nesting.innermost.has_other = true }
+        if not @word.is_category() { @reject(:expected_selector, @token_column, report) }
+        continue
+      }
       :open_brace => {
         if @nesting.depth == max_depth and @state is not :malformed {
           @reject(:too_deep, @column, report)
@@ -71,6 +94,14 @@ fn Translator.scan<E>(edit self, input: [u8], write: fn([u8]) fails E, report: f
       }
       :close_brace => {
         if @nesting.depth > 0 { @nesting.close() }
+        @keep(byte)
+      }
+      :close_branch => {
+        @close_branch(write, report)
+        @keep(byte)
+      }
+      :close_plural => {
+        @close_plural(report)
         @keep(byte)
       }
       :begin_message => {
@@ -108,6 +139,18 @@ fn Translator.keep(edit self, byte: u8) {
 fn Translator.begin_token(edit self, byte: u8) {
   @token_column = @column
   @keep(byte)
+}
+
+fn Translator.close_branch<E>(edit self, write: fn([u8]) fails E, report: fn(Report)) {
+  if @nesting.depth == 0 { return @reject(:stray_brace, @column, report) }
+  @pad(write)
+  @nesting.close()
+}
+
+fn Translator.close_plural(edit self, report: fn(Report)) {
+  plural = @nesting.innermost
+  if not plural.has_other { @reject(:missing_other, plural.column, report) }
+  @nesting.close()
 }
 
 fn Translator.pad<E>(edit self, write: fn([u8]) fails E) {

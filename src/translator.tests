@@ -61,16 +61,54 @@ test "a placeholder is kept, and isn't visible" {
 }
 
 test reported {
-  `k={}`                   => "1:4 expected_name"
-  `k={a b}`                => "1:6 expected_name_end"
-  `k=a}`                   => "1:4 stray_brace"
-  `k=é {name`              => "1:5 unclosed_brace"
-  `k=Hi {name and {other}` => "1:12 expected_name_end, 1:6 unclosed_brace"
-  `k=}} \{ {\} \\{`        => "1:3 stray_brace, 1:9 unclosed_brace, 1:15 unclosed_brace"
+  `k={}`                                 => "1:4 expected_name"
+  `k={a b}`                              => "1:6 expected_name_end"
+  `k=a}`                                 => "1:4 stray_brace"
+  `k=é {name`                            => "1:5 unclosed_brace"
+  `k=Hi {name and {other}`               => "1:12 expected_name_end, 1:6 unclosed_brace"
+  `k=}} \{ {\} \\{`                      => "1:3 stray_brace, 1:9 unclosed_brace, 1:15 unclosed_brace"
+  `k={n, select, other {}}`              => "1:7 expected_plural"
+  `k={n, plural}`                        => "1:13 expected_comma"
+  `k={n, plural, another {}}`            => "1:15 expected_selector"
+  `k={n, plural, =1.5 {}}`               => "1:15 expected_selector"
+  `k={n, plural, = {}}`                  => "1:15 expected_selector"
+  `k={n, plural, other}`                 => "1:20 expected_branch"
+  `k={n, plural,}`                       => "1:3 missing_other"
+  `k={n,plural,one{{m,plural,other{}}}}` => "1:3 missing_other"
+  `k={n,plural,other{{m,plural,one{}}}}` => "1:19 missing_other"
+  `k={n, plural, other {a}`              => "1:3 unclosed_brace"
+  `k={n, plural, other {a`               => "1:3 unclosed_brace, 1:21 unclosed_brace"
 }
 
 test "an unclosed brace isn't closed by the next message" {
   input = "a=x \{name\nb=x\nc=}"
   expect run(input).catalog == "a=[ẋ \{name\nb=[ẋ~]\nc=[}".bytes
   expect reported(input) == "1:5 unclosed_brace, 3:3 stray_brace"
+}
+
+test "each branch is padded by its own length, and selectors are kept" {
+  expect translated(`k=Got {n, plural, =0 {none} one{# cat}other {}}.`)
+    == `k=[Ĝöţ {n, plural, =0 {ñöñé~~~~} one{# çåţ~~~~}other {}}.~~~~~]`
+  expect translated(`k=1{a,plural,other{2{b,plural,other{333}}2}}`)
+    == `k=[1{a,plural,other{2{b,plural,other{333~~~}}2~~}}~]`
+}
+
+test "a number sign is only visible outside a plural" {
+  expect translated(`k=#{n,plural,other{#\#}}#`) == `k=[#{n,plural,other{#\#~}}#~~]`
+}
+
+fn nested(plurals: Size, inside: Str) -> Text {
+  "k=" + `{n,plural,other{`.repeat(plurals) + inside + `}}`.repeat(plurals)
+}
+
+test "the stack holds 64 braces" {
+  expect reported(nested(32, "a")) == ""
+  expect reported(nested(32, `{a}`)) == "1:515 too_deep"
+  expect Problem.too_deep.message.contains(" {max_depth} ")
+}
+
+test "braces beyond the stack still pair up, and the next message is whole" {
+  input = nested(100, `{`) + "\nk=x"
+  expect reported(input) == "1:515 too_deep, 1:3 unclosed_brace"
+  expect run(input).catalog.ends_with("\nk=[ẋ~]")
 }
