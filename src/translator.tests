@@ -1,4 +1,4 @@
-data Outcome { catalog: List<u8>, reports: List<Report> }
+import ./plain { Outcome }
 
 fn run(input: [u8], piece_size: Int = 1 << 20) -> Outcome {
   var translator = Translator.new(), catalog = List<u8>(), reports = List<Report>()
@@ -111,4 +111,88 @@ test "braces beyond the stack still pair up, and the next message is whole" {
   input = nested(100, `{`) + "\nk=x"
   expect reported(input) == "1:515 too_deep, 1:3 unclosed_brace"
   expect run(input).catalog.ends_with("\nk=[ẋ~]")
+}
+
+// This passes through every state of the table.
+const sample: Text = "\u{FEFF} # \{é\r\n"
+  + `a.b = H#é€😀\n\u00aF{ x }{n , plural , =10 {# a} one{{m,plural,other{b}}}other {} }`
+  + "\u{800}\u{D7FF}\u{40000}\u{10FFFF}\r}\\\{\nz=z"
+
+test "the result is the same wherever the input is cut, or ends" {
+  for size in 1..=sample.size {
+    expect run(sample, size) == plain.translate(sample)
+    expect run(sample.bytes[..size]) == plain.translate(sample.bytes[..size])
+  }
+}
+
+test "any byte in any place gives the plain version's result" {
+  at = each(0..sample.size)
+  for byte in 0..256 {
+    input = concat([sample.bytes[..at], [u8(byte)], sample.bytes[at + 1..]])
+    expect run(input) == plain.translate(input)
+  }
+}
+
+test "every letter and length gives the plain version's result" {
+  text = "abcdefghijklmnopqrstuvwxyz ABCDEFGHIJKLMNOPQRSTUVWXYZ".repeat(2)
+  for length in 0..=text.size {
+    input = nested(1, text[..length]) + text[length..]
+    expect run(input) == plain.translate(input)
+  }
+}
+
+table Fragment | text: Str {
+  word         | "Wave"
+  sentence     | "Nothing has been saved yet. "
+  wide         | "é€😀"
+  escape       | `\{`
+  backslash    | `\\`
+  unicode      | `\u00e9`
+  count        | "#"
+  placeholder  | `{name}`
+}
+
+type Part = fragment(Fragment) | plural(one: List<Part>, other: List<Part>)
+type PieceSize = Int where 1 <= it <= 100
+
+fn message(parts: [Part]) -> Text {
+  var text = ""
+  for part in parts {
+    match part {
+      :fragment(fragment) => text.add(fragment.text)
+      :plural(one, other) =>
+        text.add("\{n, plural, one \{{message(one)}} other \{{message(other)}}}")
+    }
+  }
+
+  text
+}
+
+test "a well-formed message stays well formed" (parts: List<Part>, piece_size: PieceSize) {
+  input = "key = {message(parts)}"
+  outcome = run(input, piece_size)
+  expect outcome == plain.translate(input)
+  expect outcome.reports == [] and run(outcome.catalog).reports == []
+}
+
+test "a message that has lost a closing brace is reported" (parts: List<Part>, choice: u16) {
+  var input = copy "key = \{name}{message(parts)}".bytes
+  closings = List.filled_by(input.size, at => at).filter(at => input[at] == '}')
+  _ = input.remove(closings[Int(choice) % closings.size])
+  outcome = run(input)
+  expect outcome == plain.translate(input)
+  expect outcome.reports.count(report => report.problem is :unclosed_brace) == 1
+}
+
+test "no damage reaches the following message" (
+  damaged: List<Part>,
+  cut: u8,
+  junk: List<u8>,
+  following: List<Part>,
+) {
+  before = concat(["a = {message(damaged)}".bytes.first_items(cut), junk, "\n"])
+  after = "b = {message(following)}\n"
+  alone = run(before)
+  expect run(concat([before, after]))
+    == Outcome { ..alone, catalog: alone.catalog + run(after).catalog }
 }
