@@ -1,10 +1,11 @@
 // A buffer of a fixed size for the test catalog.
 import ./accents
 
-const capacity = 1 << 17
+pub const capacity = 1 << 17
 
 // Padding comes in words, so that it can wrap as a translation would.
-const padding_word = "~~~~~~~ "
+const padding_word = "~~~~~~~ ".bytes.load_le64(0)
+const last_padding_word = "~~~~~~~~".bytes.load_le64(0)
 
 pub type Output { bytes: Box<[u8; capacity]>, size: Size = 0 } where size <= capacity
 
@@ -15,7 +16,7 @@ pub fn Output.flush<E>(edit self, write: fn([u8]) fails E) {
   @size = 0
 }
 
-// Call this before `put` or `put_accented`, which don't flush.
+// Call this before writing, since only `pad` flushes by itself.
 pub fn Output.make_room<E>(edit self, needed: Size, write: fn([u8]) fails E) {
   require needed <= capacity
 
@@ -27,11 +28,34 @@ pub fn Output.put(edit self, byte: u8) {
   @size += 1
 }
 
-// Needs room for four bytes, however few it keeps.
-pub fn Output.put_accented(edit self, byte: u8) {
-  glyph = accents.glyphs[byte]
-  @bytes.store_le32(@size, glyph.bytes)
-  @size += glyph.size
+// Copies bytes for as long as they pass the test and fit, and returns how many it took.
+pub inline fn Output.put_while(edit self, input: [u8], passes: fn(u8) -> Bool) -> Size {
+  edit room = @bytes[@size..]
+  var taken = 0
+  for byte in input.first_items(room.size) {
+    if not passes(byte) { break }
+    room[taken] = byte
+    taken += 1
+  }
+
+  @size += taken
+  taken
+}
+
+// The same, but writes each byte's lookalike. One fits if there's room for four bytes.
+pub inline fn Output.accent_while(edit self, input: [u8], passes: fn(u8) -> Bool) -> Size {
+  edit room = @bytes[@size..]
+  var taken = 0, written = 0
+  for byte in input.first_items(room.size / 4) {
+    if not passes(byte) { break }
+    glyph = accents.glyphs[byte]
+    room.store_le32(written, glyph.bytes)
+    written += glyph.size
+    taken += 1
+  }
+
+  @size += written
+  taken
 }
 
 // Takes back a byte that was just put.
@@ -40,8 +64,20 @@ pub fn Output.drop_last(edit self) { @size -= 1 }
 // Writes exactly `count` characters, which may be more than the buffer holds. The last is never a
 // space, which a screen might trim.
 pub fn Output.pad<E>(edit self, count: Size, write: fn([u8]) fails E) {
-  for i in 0..count {
-    @make_room(1, write)
-    @put(if i == count - 1 { '~' } else { padding_word[i % padding_word.size] })
+  var remaining = count
+  while remaining > 8 {
+    @put_word(padding_word, 8, write)
+    remaining -= 8
   }
+
+  @put_word(last_padding_word, remaining, write)
+}
+
+// Stores all eight bytes, which is quicker than a loop, and keeps the first `count`.
+fn Output.put_word<E>(edit self, word: u64, count: Size, write: fn([u8]) fails E) {
+  require count <= 8
+
+  @make_room(8, write)
+  @bytes.store_le64(@size, word)
+  @size += count
 }

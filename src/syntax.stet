@@ -198,3 +198,10 @@ const steps: [[Step; 256]; State.all.size] = arrays.filled_by(state => {
 })
 
 pub fn State.step(self, byte: u8) -> Step { steps[Int(self)][byte] }
+
+const only_kept: [[Bool; 256]; State.all.size] = arrays.filled_by(state => {
+  arrays.filled_by(byte => byte < 0x80 and steps[state][byte] == keep(State.all[state]))
+})
+
+// Whether the byte takes one column, and is copied with no change of state.
+pub fn State.only_keeps(self, byte: u8) -> Bool { only_kept[Int(self)][byte] }

@@ -45,18 +45,20 @@ fn Translator.scan<E>(edit self, input: [u8], write: fn([u8]) fails E, report: f
     @state = step.next
     @output.make_room(max_action_bytes, write)
 
-    // An action that leaves the byte for the next state ends with `continue`.
+    // An action ends with `continue` if it leaves the byte, or has already moved past it.
     match step.action {
       :leave => continue
-      :keep => @keep(byte)
+      :keep => {
+        @keep(byte)
+        at += @keep_run(input[at + 1..])
+      }
       :keep_margin => {
         @output.put(byte)
         @column = 1
       }
       :accent => {
-        @output.put_accented(byte)
-        @column += 1
-        @nesting.innermost.visible_length += 1
+        at += @accent_run(input[at..])
+        continue
       }
       :begin_token => @begin_token(byte)
       :begin_character => {
@@ -134,6 +136,22 @@ fn Translator.scan<E>(edit self, input: [u8], write: fn([u8]) fails E, report: f
 fn Translator.keep(edit self, byte: u8) {
   @output.put(byte)
   @column += Int(byte is not 0x80..=0xBF)
+}
+
+// Most bytes are in runs that repeat one step. These two loops take a run at once, so that a byte's
+// lookup needn't wait for the state that the byte before it gave.
+fn Translator.keep_run(edit self, input: [u8]) -> Size {
+  state = @state
+  taken = @output.put_while(input, byte => state.only_keeps(byte))
+  @column += taken
+  taken
+}
+
+fn Translator.accent_run(edit self, input: [u8]) -> Size {
+  taken = @output.accent_while(input, byte => State.text.step(byte).action is :accent)
+  @column += taken
+  @nesting.innermost.visible_length += taken
+  taken
 }
 
 fn Translator.begin_token(edit self, byte: u8) {

@@ -125,6 +125,15 @@ test "the result is the same wherever the input is cut, or ends" {
   }
 }
 
+test "the result is the same wherever the output buffer fills" {
+  input = sample + "z".repeat(20)
+  expected = plain.translate(input).catalog
+  for room in 0..=expected.size {
+    comment = "#".repeat(output.capacity - 1 - room) + "\n"
+    expect run(comment + input).catalog == concat([comment, expected])
+  }
+}
+
 test "any byte in any place gives the plain version's result" {
   at = each(0..sample.size)
   for byte in 0..256 {
