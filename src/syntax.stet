@@ -62,6 +62,10 @@ pub type Action =
   | reject(Problem)  // Reports a problem at this byte, and leaves it.
   | reject_token(Problem)  // Reports a problem where its token began, and leaves it.
 
+pub spec fn Action.leaves_byte(self) -> Bool {
+  self is :leave | :end_kind | :end_category | :begin_message | :reject(_) | :reject_token(_)
+}
+
 pub data Step { action: Action, next: State }
 
 fn go(action: Action, next: State) -> Step { Step { action, next } }
@@ -197,11 +201,33 @@ const steps: [[Step; 256]; State.all.size] = arrays.filled_by(state => {
   arrays.filled_by(byte => step_by_rule(State.all[state], u8(byte)))
 })
 
-pub fn State.step(self, byte: u8) -> Step { steps[Int(self)][byte] }
+pub fn State.step(self, byte: u8) -> Step {
+  // Only text is accented or padded.
+  claim if result.action is :accent | :close_branch | :end_message { self is :text }
+
+  // No state can swallow an LF, not even an escape or an open brace.
+  claim if byte == '\n' and not result.action.leaves_byte() {
+    result.next is :line_start
+      and (result.action is :end_line | :end_message
+        or (self is :after_cr and result.action is :keep_margin))
+  }
+
+  // The only way to a line's start is by ending the line before it.
+  claim if result.next is :line_start | :after_cr {
+    result.action is :end_line | :end_message
+      or (self is :after_cr and result.action is :keep_margin)
+  }
+
+  steps[Int(self)][byte]
+}
 
 const only_kept: [[Bool; 256]; State.all.size] = arrays.filled_by(state => {
   arrays.filled_by(byte => byte < 0x80 and steps[state][byte] == keep(State.all[state]))
 })
 
 // Whether the byte takes one column, and is copied with no change of state.
-pub fn State.only_keeps(self, byte: u8) -> Bool { only_kept[Int(self)][byte] }
+pub fn State.only_keeps(self, byte: u8) -> Bool {
+  claim if result { byte != '\n' }
+
+  only_kept[Int(self)][byte]
+}

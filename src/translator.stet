@@ -1,7 +1,7 @@
 // Runs the state table over a catalog that arrives in pieces, and writes the test catalog.
 import ./growth
 import ./keywords { Word }
-import ./nesting { Nesting, max_depth }
+import ./nesting { Nesting, Scope, max_depth }
 import ./output { Output }
 import ./problems { Problem, Report }
 import ./syntax { State }
@@ -19,6 +19,15 @@ pub type Translator {
   word: Word = keywords.empty,
 }
 
+// Between lines, no brace, length or column is left from the line before.
+spec fn Translator.has_no_leftovers(self) -> Bool {
+  if @state is :line_start | :after_cr {
+    @nesting.depth == 0 and @nesting.innermost == Scope {} and @column == 1
+  } else {
+    true
+  }
+}
+
 pub fn Translator.new() -> Translator {
   Translator { output: Output.new(), nesting: Nesting.new() }
 }
@@ -26,6 +35,12 @@ pub fn Translator.new() -> Translator {
 // Translates the next piece of the catalog, which may be cut anywhere. All of its output has been
 // passed to `write` when this returns.
 pub fn Translator.feed<E>(edit self, input: [u8], write: fn([u8]) fails E, report: fn(Report)) {
+  proved require @has_no_leftovers()
+
+  // Whatever a line held, the next starts afresh.
+  claim if succeeds { @has_no_leftovers() }
+  claim if succeeds and input.last() == '\n' { @state is :line_start }
+
   @scan(input, write, report)
   @output.flush(write)
 }
@@ -38,8 +53,14 @@ pub fn Translator.finish<E>(take self, write: fn([u8]) fails E, report: fn(Repor
 }
 
 fn Translator.scan<E>(edit self, input: [u8], write: fn([u8]) fails E, report: fn(Report)) {
+  claim if succeeds and (old self).has_no_leftovers() { @has_no_leftovers() }
+  claim if succeeds and input.last() == '\n' { @state is :line_start }
+
   var at = 0
   while at < input.size {
+    invariant if (old self).has_no_leftovers() { @has_no_leftovers() }
+    invariant if at == input.size and input.last() == '\n' { @state is :line_start }
+
     byte = input[at]
     step = @state.step(byte)
     @state = step.next
