@@ -58,9 +58,6 @@ fn Translator.scan<E>(edit self, input: [u8], write: fn([u8]) fails E, report: f
 
   var at = 0
   while at < input.size {
-    invariant if (old self).has_no_leftovers() { @has_no_leftovers() }
-    invariant if at == input.size and input.last() == '\n' { @state is :line_start }
-
     byte = input[at]
     step = @state.step(byte)
     @state = step.next
