@@ -1,5 +1,4 @@
 // The accented lookalike of each ASCII letter.
-import arrays
 
 // These come from Latin-1 and Latin Extended-A where they can, since most fonts cover those.
 const upper_case = "ÅƁÇÐÉƑĜĤÎĴĶĻṀÑÖÞǪŔŠŢÛṼŴẊÝŽ"
@@ -9,7 +8,13 @@ const lower_case = "åƀçďéƒĝĥîĵķļṁñöþǫŕšţûṽŵẋýž"
 pub data Glyph { bytes: u32, size: u8 } where 1 <= size <= 4
 
 // What each byte of text is written as. A byte that isn't an ASCII letter stands for itself.
-pub const glyphs: [Glyph; 256] = arrays.filled_by(byte => glyph_for(u8(byte)))
+pub const glyphs: [Glyph; 256] = all_glyphs()
+
+fn all_glyphs() -> [Glyph; 256] {
+  var by_byte = [glyph_for(0); 256]
+  for byte in 0..256 { by_byte[byte] = glyph_for(u8(byte)) }
+  by_byte
+}
 
 fn glyph_for(byte: u8) -> Glyph {
   match byte {

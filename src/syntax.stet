@@ -1,5 +1,4 @@
 // The catalog's syntax, as a state table that's read a byte at a time, with no lookahead.
-import arrays
 import ./problems { Problem }
 
 pub type State =
@@ -194,12 +193,17 @@ fn keep_hex_digit(byte: u8, next: State) -> Step {
   if byte.to_digit(16) is none { reject_token(:bad_escape) } else { keep(next) }
 }
 
-fn step_by_rule(state: State, byte: u8) -> Step { rule(state, classify(byte), byte) }
+fn tabulate<T: Plain>(cell: fn(State, u8) -> T) -> [[T; 256]; State.all.size] {
+  var cells = [[cell(:line_start, 0); 256]; State.all.size]
+  for state in State.all {
+    for byte in 0..256 { cells[Int(state)][byte] = cell(state, u8(byte)) }
+  }
+
+  cells
+}
 
 // The rules, worked out for every state and byte when the program is built.
-const steps: [[Step; 256]; State.all.size] = arrays.filled_by(state => {
-  arrays.filled_by(byte => step_by_rule(State.all[state], u8(byte)))
-})
+const steps = tabulate((state, byte) => rule(state, classify(byte), byte))
 
 pub fn State.step(self, byte: u8) -> Step {
   // Only text is accented or padded.
@@ -221,9 +225,7 @@ pub fn State.step(self, byte: u8) -> Step {
   steps[Int(self)][byte]
 }
 
-const only_kept: [[Bool; 256]; State.all.size] = arrays.filled_by(state => {
-  arrays.filled_by(byte => byte < 0x80 and steps[state][byte] == keep(State.all[state]))
-})
+const only_kept = tabulate((state, byte) => byte < 0x80 and state.step(byte) == keep(state))
 
 // Whether the byte takes one column, and is copied with no change of state.
 pub fn State.only_keeps(self, byte: u8) -> Bool {
