@@ -17,3 +17,16 @@
 5. A malformed message never damages the one after it.
 6. Memory doesn't depend on the size of a message, and the result doesn't depend on how the input
    is cut into pieces.
+
+## Other rules
+- A line ends at LF, CR LF or a lone CR, and keeps its line break. None is added to a last line.
+- A byte order mark is kept at the start of any line, and takes no column.
+- Columns count code points from 1, and standard input is named `-` in a report.
+- Spaces and tabs after `=` stay outside the brackets, but those at a message's end are text. They're
+  also allowed around a key, a name, `plural` and a selector.
+- An empty message becomes `[]`. The brackets are extra to the padding.
+- Padding is `~`, with a space as every eighth character so that it can wrap, but never as the last.
+- Comments are copied without being checked.
+- Repeated keys and repeated selectors aren't reported, since finding them all needs memory that
+  grows with the input.
+- If more than 64 braces are left open on a line, only the outermost 64 are reported.
