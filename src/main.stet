@@ -19,6 +19,7 @@ type OutputLost { cause: io.Error }
 const report_batch_bytes = 1 << 15
 
 type Reporter { source: Text, batch: Text = "", has_reported: Bool = false }
+  claim every method { @batch.size < report_batch_bytes }
 
 fn Reporter.add(edit self, report: Report) {
   @has_reported = true

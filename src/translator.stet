@@ -52,6 +52,16 @@ pub fn Translator.finish<E>(take self, write: fn([u8]) fails E, report: fn(Repor
   @output.flush(write)
 }
 
+// Once it's made, a translator never allocates. That can't be claimed of `feed` and `finish`
+// themselves, since their callbacks may.
+pub fn translate_without_allocating(take translator: Translator, input: [u8]) {
+  proved require translator.has_no_leftovers()
+  claim never allocates
+
+  translator.feed(input, _ => {}, _ => {})
+  translator.finish(_ => {}, _ => {})
+}
+
 fn Translator.scan<E>(edit self, input: [u8], write: fn([u8]) fails E, report: fn(Report)) {
   claim if succeeds and (old self).has_no_leftovers() { @has_no_leftovers() }
   claim if succeeds and input.last() == '\n' { @state is :line_start }
