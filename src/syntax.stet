@@ -65,6 +65,15 @@ pub spec fn Action.leaves_byte(self) -> Bool {
   self is :leave | :end_kind | :end_category | :begin_message | :reject(_) | :reject_token(_)
 }
 
+// The most times in a row that one byte can be left, from this state on.
+pub spec fn State.most_leaves(self) -> Int {
+  match self {
+    :malformed | :malformed_escape => 0
+    :line_start | :after_cr | :before_message | :kind | :category => 2
+    else => 1
+  }
+}
+
 pub data Step { action: Action, next: State }
 
 fn go(action: Action, next: State) -> Step { Step { action, next } }
@@ -206,6 +215,9 @@ fn tabulate<T: Plain>(cell: fn(State, u8) -> T) -> [[T; 256]; State.all.size] {
 const steps = tabulate((state, byte) => rule(state, classify(byte), byte))
 
 pub fn State.step(self, byte: u8) -> Step {
+  // A byte can't be left for ever.
+  claim if result.action.leaves_byte() { result.next.most_leaves() < @most_leaves() }
+
   // Only text is accented or padded.
   claim if result.action is :accent | :close_branch | :end_message { self is :text }
 

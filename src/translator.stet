@@ -52,11 +52,12 @@ pub fn Translator.finish<E>(take self, write: fn([u8]) fails E, report: fn(Repor
   @output.flush(write)
 }
 
-// Once it's made, a translator never allocates. That can't be claimed of `feed` and `finish`
-// themselves, since their callbacks may.
-pub fn translate_without_allocating(take translator: Translator, input: [u8]) {
+// Once it's made, a translator never allocates, and it gets through any input. That can't be
+// claimed of `feed` and `finish` themselves, since their callbacks may allocate or wait.
+pub fn translate_and_discard(take translator: Translator, input: [u8]) {
   proved require translator.has_no_leftovers()
   claim never allocates
+  claim terminates
 
   translator.feed(input, _ => {}, _ => {})
   translator.finish(_ => {}, _ => {})
@@ -68,6 +69,8 @@ fn Translator.scan<E>(edit self, input: [u8], write: fn([u8]) fails E, report: f
 
   var at = 0
   while at < input.size {
+    decreases (input.size - at, @state.most_leaves())
+
     byte = input[at]
     step = @state.step(byte)
     @state = step.next
