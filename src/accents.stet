@@ -10,6 +10,13 @@ pub data Glyph { bytes: u32, size: u8 } where 1 <= size <= 4
 // What each byte of text is written as. A byte that isn't an ASCII letter stands for itself.
 pub const glyphs: [Glyph; 256] = all_glyphs()
 
+pub spec fn lookalike(byte: u8) -> [u8] { glyphs[byte].bytes.le_bytes()[..glyphs[byte].size] }
+pub spec fn accented(text: [u8]) -> [u8] { text.flat_map(byte => lookalike(byte)) }
+
+claim every byte: u8 {
+  if not byte.is_letter() { lookalike(byte) == [byte] }
+}
+
 fn all_glyphs() -> [Glyph; 256] {
   var by_byte = [glyph_for(0); 256]
   for byte in 0..256 { by_byte[byte] = glyph_for(u8(byte)) }

@@ -7,29 +7,69 @@ pub const capacity = 1 << 17
 const padding_word = "~~~~~~~ ".bytes.load_le64(0)
 const last_padding_word = "~~~~~~~~".bytes.load_le64(0)
 
-pub type Output { bytes: Box<[u8; capacity]>, size: Size = 0 } where size <= capacity
+// This many characters of padding.
+pub spec fn filler(count: Int) -> [u8] {
+  require count >= 0
+  claim result.size == count
 
-pub fn Output.new() -> Output { Output { bytes: Box.of([u8(0); capacity]) } }
+  if count > 8 { "~~~~~~~ ".bytes + filler(count - 8) } else { "~~~~~~~~".bytes[..count] }
+}
+
+pub type Output {
+  bytes: Box<[u8; capacity]>,
+  size: Size = 0,
+  pub readonly flushed: ProofOnly<List<u8>> = proof_only([]),  // All that was passed to `write`.
+} where size <= capacity
+
+// All that has been written, whether or not it has been flushed.
+pub spec fn Output.contents(self) -> [u8] { @flushed + @bytes[..@size] }
+
+pub spec fn Output.room(self) -> Int { capacity - @size }
+
+pub fn Output.new() -> Output {
+  claim result.contents() == []
+
+  Output { bytes: Box.of([u8(0); capacity]) }
+}
 
 pub fn Output.flush<E>(edit self, write: fn([u8]) fails E) {
+  claim if succeeds { @flushed == (old self).contents() and @room() == capacity }
+
   if @size > 0 { write(@bytes[..@size]) }
+  @flushed = proof_only(@contents())
   @size = 0
+}
+
+// Shows that `flushed` grows by just what `write` is given.
+pub fn flush_is_recorded(edit output: Output) -> List<u8> {
+  claim output.flushed == old output.flushed + result
+
+  var written = List<u8>()
+  output.flush(bytes => written.extend(bytes))
+  written
 }
 
 // Call this before writing, since only `pad` flushes by itself.
 pub fn Output.make_room<E>(edit self, needed: Size, write: fn([u8]) fails E) {
   require needed <= capacity
+  claim if succeeds { @contents() == (old self).contents() and @room() >= needed }
 
   if @size + needed > capacity { @flush(write) }
 }
 
 pub fn Output.put(edit self, byte: u8) {
+  claim @contents() == (old self).contents() + [byte]
+  claim @size == old @size + 1
+
   @bytes[@size] = byte
   @size += 1
 }
 
 // Copies bytes for as long as they pass the test and fit, and returns how many it took.
 pub inline fn Output.put_while(edit self, input: [u8], passes: fn(u8) -> Bool) -> Size {
+  claim result <= input.size and every i in 0..result { passes(input[i]) }
+  claim @contents() == (old self).contents() + input[..result]
+
   edit room = @bytes[@size..]
   var taken = 0
   for byte in input.first_items(room.size) {
@@ -44,9 +84,15 @@ pub inline fn Output.put_while(edit self, input: [u8], passes: fn(u8) -> Bool) -
 
 // The same, but writes each byte's lookalike. One fits if there's room for four bytes.
 pub inline fn Output.accent_while(edit self, input: [u8], passes: fn(u8) -> Bool) -> Size {
+  claim result <= input.size and every i in 0..result { passes(input[i]) }
+  claim @contents() == (old self).contents() + accents.accented(input[..result])
+
   edit room = @bytes[@size..]
   var taken = 0, written = 0
   for byte in input.first_items(room.size / 4) {
+    invariant written <= 4 * taken
+    invariant room[..written] == accents.accented(input[..taken])
+
     if not passes(byte) { break }
     glyph = accents.glyphs[byte]
     room.store_le32(written, glyph.bytes)
@@ -59,13 +105,21 @@ pub inline fn Output.accent_while(edit self, input: [u8], passes: fn(u8) -> Bool
 }
 
 // Takes back a byte that was just put.
-pub fn Output.drop_last(edit self) { @size -= 1 }
+pub fn Output.drop_last(edit self) {
+  claim @contents() == (old self).contents()[..(old self).contents().size - 1]
+
+  @size -= 1
+}
 
 // Writes exactly `count` characters, which may be more than the buffer holds. The last is never a
 // space, which a screen might trim.
 pub fn Output.pad<E>(edit self, count: Size, write: fn([u8]) fails E) {
+  claim if succeeds { @contents() == (old self).contents() + filler(count) }
+
   var remaining = count
   while remaining > 8 {
+    invariant @contents() + filler(remaining) == (old self).contents() + filler(count)
+
     @put_word(padding_word, 8, write)
     remaining -= 8
   }
@@ -76,6 +130,9 @@ pub fn Output.pad<E>(edit self, count: Size, write: fn([u8]) fails E) {
 // Stores all eight bytes, which is quicker than a loop, and keeps the first `count`.
 fn Output.put_word<E>(edit self, word: u64, count: Size, write: fn([u8]) fails E) {
   require count <= 8
+  claim if succeeds {
+    @contents() == (old self).contents() + word.le_bytes()[..count]
+  }
 
   @make_room(8, write)
   @bytes.store_le64(@size, word)
