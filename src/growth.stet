@@ -11,6 +11,21 @@ pub table padding(length: Size) -> Size {
   else    => (length * 3).ceil_div(10)
 }
 
+// The same table as README.md words it, for claims about text of any length.
+pub spec fn promised(length: Int) -> Int {
+  claim result >= 0
+
+  if length > 70 { return (length * 30 + 99) / 100 }
+  if length > 50 { return 21 }
+  if length > 30 { return 20 }
+  if length > 20 { return 17 }
+  if length > 15 { return 14 }
+  if length > 10 { return 11 }
+  max(length, 0)
+}
+
+claim every length: Size { padding(length) == promised(length) }
+
 // A branch grows by at least 30%, so that a tight screen shows, and at most doubles.
 claim every length: Size { 3 * length <= 10 * padding(length) <= 10 * length }
 

@@ -1,4 +1,5 @@
 // The fixed stack of the braces that are open on a line.
+import ./model
 
 pub const max_depth = 64
 
@@ -16,9 +17,24 @@ pub type Nesting {
   outer: [Scope; max_depth] = [Scope {}; max_depth],
 }
 
+spec fn Scope.model(self) -> model.Scope {
+  model.Scope { column: @column, visible_length: @visible_length, has_other: @has_other }
+}
+
+// This leaves out the slots that aren't in use, so nothing that's left in them can matter.
+pub spec fn Nesting.model(self) -> model.Nesting {
+  model.Nesting {
+    depth: @depth,
+    innermost: @innermost.model(),
+    outer: @outer[..min(@depth, max_depth)].map(scope => scope.model()),
+  }
+}
+
 pub fn Nesting.new() -> Nesting { Nesting {} }
 
 pub fn Nesting.open(edit self, column: Int) {
+  claim @model() == (old self).model().open(column)
+
   if @depth < max_depth {
     @outer[@depth] = @innermost
     @innermost = Scope { column }
@@ -29,17 +45,25 @@ pub fn Nesting.open(edit self, column: Int) {
 
 pub fn Nesting.close(edit self) {
   require @depth > 0
+  claim @model() == (old self).model().close()
 
   @depth -= 1
   if @depth < max_depth { @innermost = @outer[@depth] }
 }
 
-// Empties the stack, and passes on the column of each brace that was open, from left to right.
-pub fn Nesting.clear(edit self, unclosed: fn(Int)) {
-  if @depth > 0 {
-    for scope in @outer[1..min(@depth, max_depth)] { unclosed(scope.column) }
-    unclosed(@innermost.column)
-  }
+// The number of open braces whose columns are known.
+pub fn Nesting.held(self) -> Size { min(@depth, max_depth) }
+
+// Where one of those opened, counting from the left.
+pub fn Nesting.opened_at(self, index: Size) -> Int {
+  require index < @held()
+  claim result == @model().columns()[index]
+
+  if index + 1 < @held() { @outer[index + 1].column } else { @innermost.column }
+}
+
+pub fn Nesting.clear(edit self) {
+  claim @model() == model.Nesting {}
 
   @depth = 0
   @innermost = Scope {}

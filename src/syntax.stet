@@ -220,6 +220,7 @@ pub fn State.step(self, byte: u8) -> Step {
 
   // Only text is accented or padded.
   claim if result.action is :accent | :close_branch | :end_message { self is :text }
+  claim if result.action is :accent { result.next is :text }
 
   // No state can swallow an LF, not even an escape or an open brace.
   claim if byte == '\n' and not result.action.leaves_byte() {
@@ -242,6 +243,7 @@ const only_kept = tabulate((state, byte) => byte < 0x80 and state.step(byte) == 
 // Whether the byte takes one column, and is copied with no change of state.
 pub fn State.only_keeps(self, byte: u8) -> Bool {
   claim if result { byte != '\n' }
+  claim if result { byte < 0x80 and @step(byte) == keep(self) }
 
   only_kept[Int(self)][byte]
 }

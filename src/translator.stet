@@ -1,6 +1,7 @@
 // Runs the state table over a catalog that arrives in pieces, and writes the test catalog.
 import ./growth
 import ./keywords { Word }
+import ./model { Model }
 import ./nesting { Nesting, Scope, max_depth }
 import ./output { Output }
 import ./problems { Problem, Report }
@@ -17,6 +18,20 @@ pub type Translator {
   column: Int = 1,  // The column of the next character.
   token_column: Int = 1,
   word: Word = keywords.empty,
+  reported: ProofOnly<List<model.Report>> = proof_only([]),  // All that was passed to `report`.
+}
+
+pub spec fn Translator.model(self) -> Model {
+  Model {
+    catalog: @output.contents(),
+    reports: @reported,
+    nesting: @nesting.model(),
+    state: @state,
+    line: @line,
+    column: @column,
+    token_column: @token_column,
+    word: @word,
+  }
 }
 
 // Between lines, no brace, length or column is left from the line before.
@@ -29,6 +44,8 @@ spec fn Translator.has_no_leftovers(self) -> Bool {
 }
 
 pub fn Translator.new() -> Translator {
+  claim result.model() == Model {}
+
   Translator { output: Output.new(), nesting: Nesting.new() }
 }
 
@@ -36,6 +53,9 @@ pub fn Translator.new() -> Translator {
 // passed to `write` when this returns.
 pub fn Translator.feed<E>(edit self, input: [u8], write: fn([u8]) fails E, report: fn(Report)) {
   proved require @has_no_leftovers()
+
+  claim if succeeds { @model() == (old self).model().read_all(input) }
+  claim if succeeds { @output.flushed == @model().catalog }
 
   // Whatever a line held, the next starts afresh.
   claim if succeeds { @has_no_leftovers() }
@@ -64,12 +84,17 @@ pub fn translate_and_discard(take translator: Translator, input: [u8]) {
 }
 
 fn Translator.scan<E>(edit self, input: [u8], write: fn([u8]) fails E, report: fn(Report)) {
+  claim if succeeds { @model() == (old self).model().read_all(input) }
   claim if succeeds and (old self).has_no_leftovers() { @has_no_leftovers() }
   claim if succeeds and input.last() == '\n' { @state is :line_start }
 
   var at = 0
   while at < input.size {
+    invariant @model().read_all(input[at..]) == (old self).model().read_all(input)
     decreases (input.size - at, @state.most_leaves())
+
+    proof model.reads_by_steps(@model(), input[at..])
+    spec expected = @model().act(input[at])
 
     byte = input[at]
     step = @state.step(byte)
@@ -81,6 +106,7 @@ fn Translator.scan<E>(edit self, input: [u8], write: fn([u8]) fails E, report: f
       :leave => continue
       :keep => {
         @keep(byte)
+        prove @model() == expected
         at += @keep_run(input[at + 1..])
       }
       :keep_margin => {
@@ -160,11 +186,14 @@ fn Translator.scan<E>(edit self, input: [u8], write: fn([u8]) fails E, report: f
       }
     }
 
+    prove step.action is :keep or @model() == expected
     at += 1
   }
 }
 
 fn Translator.keep(edit self, byte: u8) {
+  claim @model() == (old self).model().keep(byte)
+
   @output.put(byte)
   @column += Int(byte is not 0x80..=0xBF)
 }
@@ -172,43 +201,71 @@ fn Translator.keep(edit self, byte: u8) {
 // Most bytes are in runs that repeat one step. These two loops take a run at once, so that a byte's
 // lookup needn't wait for the state that the byte before it gave.
 fn Translator.keep_run(edit self, input: [u8]) -> Size {
+  claim result <= input.size
+  claim @model().read_all(input[result..]) == (old self).model().read_all(input)
+
   state = @state
   taken = @output.put_while(input, byte => state.only_keeps(byte))
+  proof model.reads_kept_run((old self).model(), input[..taken])
+  proof model.reads_in_two((old self).model(), input, taken)
   @column += taken
   taken
 }
 
 fn Translator.accent_run(edit self, input: [u8]) -> Size {
+  proved require @state is :text
+  claim result <= input.size
+  claim @model().read_all(input[result..]) == (old self).model().read_all(input)
+
   taken = @output.accent_while(input, byte => State.text.step(byte).action is :accent)
+  proof model.reads_accented_run((old self).model(), input[..taken])
+  proof model.reads_in_two((old self).model(), input, taken)
   @column += taken
   @nesting.innermost.visible_length += taken
   taken
 }
 
 fn Translator.begin_token(edit self, byte: u8) {
+  claim @model() == (old self).model().begin_token(byte)
+
   @token_column = @column
   @keep(byte)
 }
 
 fn Translator.close_branch<E>(edit self, write: fn([u8]) fails E, report: fn(Report)) {
+  claim if succeeds { @model() == (old self).model().close_branch() }
+
   if @nesting.depth == 0 { return @reject(:stray_brace, @column, report) }
   @pad(write)
   @nesting.close()
 }
 
 fn Translator.close_plural(edit self, report: fn(Report)) {
+  claim @model() == (old self).model().close_plural()
+
   plural = @nesting.innermost
   if not plural.has_other { @reject(:missing_other, plural.column, report) }
   @nesting.close()
 }
 
 fn Translator.pad<E>(edit self, write: fn([u8]) fails E) {
+  claim if succeeds { @model() == (old self).model().pad() }
+
   @output.pad(growth.padding(@nesting.innermost.visible_length), write)
   @output.make_room(max_action_bytes, write)
 }
 
 fn Translator.end_line(edit self, line_break: u8, report: fn(Report)) {
-  @nesting.clear(column => report(Report { line: @line, column, problem: :unclosed_brace }))
+  claim @model() == (old self).model().end_line(line_break)
+
+  for index in 0..@nesting.held() {
+    invariant @reported
+      == old @reported + model.unclosed(@line, @nesting.model().columns()[..index])
+
+    @send(:unclosed_brace, @nesting.opened_at(index), report)
+  }
+
+  @nesting.clear()
   @output.put(line_break)
   @line += 1
   @column = 1
@@ -216,6 +273,29 @@ fn Translator.end_line(edit self, line_break: u8, report: fn(Report)) {
 
 // The rest of the line is then copied as it is.
 fn Translator.reject(edit self, problem: Problem, column: Int, report: fn(Report)) {
-  report(Report { line: @line, column, problem })
+  @send(problem, column, report)
   @state = :malformed
+}
+
+fn Translator.send(edit self, problem: Problem, column: Int, report: fn(Report)) {
+  report(Report { line: @line, column, problem })
+  @reported = proof_only(@reported + [model.Report { line: @line, column, problem }])
+}
+
+// Shows that `reported` grows by just what `report` is given.
+pub fn report_is_recorded(
+  edit translator: Translator,
+  problem: Problem,
+  column: Int,
+) -> List<Report> {
+  claim translator.reported
+    == old translator.reported + result.map(report => model.Report {
+      line: report.line,
+      column: report.column,
+      problem: report.problem,
+    })
+
+  var reports = List<Report>()
+  translator.send(problem, column, report => reports.push(report))
+  reports
 }

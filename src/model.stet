@@ -1,0 +1,207 @@
+// What the translator does, one byte at a time, with no buffer and no shortcuts. It's only for
+// proofs. The translator is proved to follow it.
+import ./accents
+import ./growth
+import ./keywords { Word }
+import ./nesting { max_depth }
+import ./output
+import ./problems { Problem }
+import ./syntax { State, Step }
+
+// These are like the code's Report, Scope and Nesting, but their numbers have no limit.
+pub spec data Report { line: Int, column: Int, problem: Problem }
+pub spec data Scope { column: Int = 0, visible_length: Int = 0, has_other: Bool = false }
+pub spec data Nesting { depth: Int = 0, innermost: Scope = Scope {}, outer: List<Scope> = [] }
+
+pub spec fn Nesting.open(self, column: Int) -> Nesting {
+  if @depth >= max_depth { return Nesting { ..self, depth: @depth + 1 } }
+  Nesting { depth: @depth + 1, innermost: Scope { column }, outer: @outer + [@innermost] }
+}
+
+pub spec fn Nesting.close(self) -> Nesting {
+  if @depth > max_depth or @outer.size == 0 { return Nesting { ..self, depth: @depth - 1 } }
+  Nesting {
+    depth: @depth - 1,
+    innermost: @outer[@outer.size - 1],
+    outer: @outer[..@outer.size - 1],
+  }
+}
+
+// Where each brace that it holds opened, from left to right.
+pub spec fn Nesting.columns(self) -> [Int] {
+  (@outer + [@innermost])[1..].map(scope => scope.column)
+}
+
+pub spec data Outcome { catalog: List<u8> = [], reports: List<Report> = [] }
+
+pub spec data Model {
+  catalog: List<u8> = [],
+  reports: List<Report> = [],
+  nesting: Nesting = Nesting {},
+  state: State = :line_start,
+  line: Int = 1,
+  column: Int = 1,
+  token_column: Int = 1,
+  word: Word = keywords.empty,
+}
+
+// The result for a whole catalog.
+pub spec fn translate(input: [u8]) -> Outcome { Model {}.read_all(input).finish() }
+
+pub spec fn Model.finish(self) -> Outcome {
+  last = @read('\n')
+  Outcome { catalog: last.catalog[..max(last.catalog.size - 1, 0)], reports: last.reports }
+}
+
+pub spec fn Model.read_all(self, input: [u8]) -> Model {
+  if input.size == 0 { self } else { @read(input[0]).read_all(input[1..]) }
+}
+
+pub spec fn Model.read(self, byte: u8) -> Model {
+  decreases @state.most_leaves()
+
+  if @state.step(byte).action.leaves_byte() { @act(byte).read(byte) } else { @act(byte) }
+}
+
+// Takes one step of the state table.
+pub spec fn Model.act(self, byte: u8) -> Model {
+  claim result.state == @state.step(byte).next or result.state is :malformed
+
+  step = @state.step(byte)
+  next = Model { ..self, state: step.next }
+  match step.action {
+    :leave => next
+    :keep => next.keep(byte)
+    :keep_margin => Model { ..next.write([byte]), column: 1 }
+    :accent => Model { ..next.write(accents.lookalike(byte)), column: @column + 1 }.lengthen(1)
+    :begin_token => next.begin_token(byte)
+    :begin_character => next.begin_token(byte).lengthen(1)
+    :number_sign => if @nesting.depth == 0 { next.keep(byte).lengthen(1) } else { next.keep(byte) }
+    :begin_word => Model { ..next.begin_token(byte), word: keywords.empty.followed_by(byte) }
+    :extend_word => Model { ..next.keep(byte), word: @word.followed_by(byte) }
+    :end_kind => next.end_kind()
+    :end_category => next.end_category()
+    :open_brace => next.open_brace().keep(byte)
+    :close_brace => if @nesting.depth > 0 { next.close().keep(byte) } else { next.keep(byte) }
+    :close_branch => next.close_branch().keep(byte)
+    :close_plural => next.close_plural().keep(byte)
+    :begin_message => next.write("[")
+    :end_message => if @nesting.depth == 0 {
+      next.pad().write("]").end_line(byte)
+    } else {
+      next.end_line(byte)
+    }
+    :end_line => next.end_line(byte)
+    :reject(problem) => next.reject(problem, @column)
+    :reject_token(problem) => next.reject(problem, @token_column)
+  }
+}
+
+pub spec fn Model.write(self, bytes: [u8]) -> Model { Model { ..self, catalog: @catalog + bytes } }
+
+pub spec fn Model.keep(self, byte: u8) -> Model {
+  Model { ..@write([byte]), column: if byte is 0x80..=0xBF { @column } else { @column + 1 } }
+}
+
+pub spec fn Model.lengthen(self, count: Int) -> Model {
+  innermost = Scope {
+    ..@nesting.innermost,
+    visible_length: @nesting.innermost.visible_length + count,
+  }
+
+  Model { ..self, nesting: Nesting { ..@nesting, innermost } }
+}
+
+pub spec fn Model.begin_token(self, byte: u8) -> Model {
+  Model { ..@keep(byte), token_column: @column }
+}
+
+pub spec fn Model.end_kind(self) -> Model {
+  if @word == keywords.plural { self } else { @reject(:expected_plural, @token_column) }
+}
+
+pub spec fn Model.end_category(self) -> Model {
+  has_other = @nesting.innermost.has_other or @word == keywords.other
+  next = Model {
+    ..self,
+    nesting: Nesting { ..@nesting, innermost: Scope { ..@nesting.innermost, has_other } },
+  }
+
+  if @word.is_category() { next } else { next.reject(:expected_selector, @token_column) }
+}
+
+pub spec fn Model.open_brace(self) -> Model {
+  is_too_deep = @nesting.depth == max_depth and @state is not :malformed
+  next = if is_too_deep { @reject(:too_deep, @column) } else { self }
+  Model { ..next, nesting: @nesting.open(@column) }
+}
+
+pub spec fn Model.close(self) -> Model { Model { ..self, nesting: @nesting.close() } }
+
+pub spec fn Model.close_branch(self) -> Model {
+  if @nesting.depth == 0 { @reject(:stray_brace, @column) } else { @pad().close() }
+}
+
+pub spec fn Model.close_plural(self) -> Model {
+  plural = @nesting.innermost
+  if plural.has_other { @close() } else { @reject(:missing_other, plural.column).close() }
+}
+
+pub spec fn Model.pad(self) -> Model {
+  @write(output.filler(growth.promised(@nesting.innermost.visible_length)))
+}
+
+pub spec fn unclosed(line: Int, columns: [Int]) -> [Report] {
+  columns.map(column => Report { line, column, problem: :unclosed_brace })
+}
+
+pub spec fn Model.end_line(self, line_break: u8) -> Model {
+  Model {
+    catalog: @catalog + [line_break],
+    reports: @reports + unclosed(@line, @nesting.columns()),
+    state: @state,
+    line: @line + 1,
+    token_column: @token_column,
+    word: @word,
+  }
+}
+
+pub spec fn Model.reject(self, problem: Problem, column: Int) -> Model {
+  Model { ..self, reports: @reports + [Report { line: @line, column, problem }], state: :malformed }
+}
+
+pub proof fn reads_by_steps(model: Model, input: [u8]) {
+  require input.size > 0
+
+  spec taken = if model.state.step(input[0]).action.leaves_byte() { 0 } else { 1 }
+  claim model.read_all(input) == model.act(input[0]).read_all(input[taken..])
+}
+
+// It makes no difference where the input is cut.
+pub proof fn reads_in_two(model: Model, input: [u8], cut: Int) {
+  require 0 <= cut <= input.size
+  claim model.read_all(input[..cut]).read_all(input[cut..]) == model.read_all(input)
+
+  if cut > 0 { reads_in_two(model.read(input[0]), input[1..], cut - 1) }
+}
+
+// The next two are why the translator may take a run of bytes at once.
+pub proof fn reads_kept_run(model: Model, run: [u8]) {
+  require every byte in run {
+    byte < 0x80 and model.state.step(byte) == Step { action: :keep, next: model.state }
+  }
+
+  claim model.read_all(run) == Model { ..model.write(run), column: model.column + run.size }
+
+  if run.size > 0 { reads_kept_run(model.keep(run[0]), run[1..]) }
+}
+
+pub proof fn reads_accented_run(model: Model, run: [u8]) {
+  require model.state is :text, every byte in run { State.text.step(byte).action is :accent }
+  claim model.read_all(run)
+    == Model { ..model.write(accents.accented(run)), column: model.column + run.size }.lengthen(
+      run.size
+    )
+
+  if run.size > 0 { reads_accented_run(model.act(run[0]), run[1..]) }
+}
