@@ -3,6 +3,7 @@
 // Writes the test catalog to standard output, and reports malformed messages on standard error.
 import cli
 import io
+import ./model { Model }
 import ./problems { Report }
 import ./translator { Translator }
 
@@ -36,21 +37,38 @@ fn write(bytes: [u8]) {
   io.write_stdout(bytes) catch cause { fail OutputLost { cause } }
 }
 
-fn translate(file: cli.FileOrDash?, edit reporter: Reporter) {
+// All the input that has been read so far.
+spec fn input_read() -> [u8] {
+  io.Reader.next.calls.flat_map(call => if call.result is some(some(piece)) { piece } else { [] })
+}
+
+// For proofs, this returns all that was written and reported.
+fn translate(file: cli.FileOrDash?, edit reporter: Reporter) -> ProofOnly<model.Outcome> {
+  claim if succeeds {
+    last io.Reader.next returned none and result == model.translate(input_read())
+  }
+
   var input = io.reader_or_stdin(file?.path()), translator = Translator.new()
+  spec var fed: [u8] = []
   while input.next() is some(piece) {
+    invariant translator.model().is_sound()
+    invariant translator.model() == Model {}.read_all(fed) and fed == input_read()
+
+    proof model.reads_joined(Model {}, fed, piece)
+    spec fed = fed + piece
     translator.feed(piece, write, report => reporter.add(report))
     reporter.flush()
   }
 
-  translator.finish(write, report => reporter.add(report))
+  outcome = translator.finish(write, report => reporter.add(report))
   reporter.flush()
+  outcome
 }
 
 fn main() -> u8 {
   options = cli.read<Options>("pseudoloc") catch e { return cli.report(e) }
   var reporter = Reporter { source: options.file?.text() else "-" }
-  translate(options.file, edit reporter) catch e {
+  _ = translate(options.file, edit reporter) catch e {
     reporter.flush()
     return match e {
       io.Error(cause) => io.report(2, "pseudoloc: {cause}")

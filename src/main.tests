@@ -136,7 +136,7 @@ test "any part of a catalog can be 2 MB long, in 512 KB of memory" {
       Stderr = CountedReports {} {
     has_reported = tasks.isolated(limits: tasks.Limits { memory: 512 << 10 }, () => {
       var reporter = Reporter { source: "-" }
-      translate(none, edit reporter)
+      _ = translate(none, edit reporter)
       reporter.has_reported
     })
 

@@ -45,6 +45,21 @@ pub spec data Model {
   word: Word = keywords.empty,
 }
 
+// What's true between any two steps.
+pub spec fn Model.is_sound(self) -> Bool {
+  depth = @nesting.depth
+  if depth < 0 or @nesting.outer.size != min(depth, max_depth) { return false }
+  match @state.place() {
+    // Between lines, nothing but the line's number is left from the line before.
+    :between_lines => self
+      == Model { catalog: @catalog, reports: @reports, state: @state, line: @line }
+    :before_message | :comment => @nesting == Nesting {}
+    :text => depth % 2 == 0 and depth <= max_depth
+    :argument => depth % 2 == 1 and depth <= max_depth
+    :malformed => true
+  }
+}
+
 // The result for a whole catalog.
 pub spec fn translate(input: [u8]) -> Outcome { Model {}.read_all(input).finish() }
 
@@ -161,13 +176,34 @@ pub spec fn Model.end_line(self, line_break: u8) -> Model {
     reports: @reports + unclosed(@line, @nesting.columns()),
     state: @state,
     line: @line + 1,
-    token_column: @token_column,
-    word: @word,
   }
 }
 
 pub spec fn Model.reject(self, problem: Problem, column: Int) -> Model {
   Model { ..self, reports: @reports + [Report { line: @line, column, problem }], state: :malformed }
+}
+
+pub proof fn act_keeps_it_sound(model: Model, byte: u8) {
+  require model.is_sound()
+  claim model.act(byte).is_sound()
+}
+
+pub proof fn read_keeps_it_sound(model: Model, byte: u8) {
+  require model.is_sound()
+  decreases model.state.most_leaves()
+  claim model.read(byte).is_sound()
+
+  act_keeps_it_sound(model, byte)
+  if model.state.step(byte).action.leaves_byte() { read_keeps_it_sound(model.act(byte), byte) }
+}
+
+pub proof fn reading_keeps_it_sound(model: Model, input: [u8]) {
+  claim if model.is_sound() { model.read_all(input).is_sound() }
+
+  if model.is_sound() and input.size > 0 {
+    read_keeps_it_sound(model, input[0])
+    reading_keeps_it_sound(model.read(input[0]), input[1..])
+  }
 }
 
 pub proof fn reads_by_steps(model: Model, input: [u8]) {
@@ -183,6 +219,12 @@ pub proof fn reads_in_two(model: Model, input: [u8], cut: Int) {
   claim model.read_all(input[..cut]).read_all(input[cut..]) == model.read_all(input)
 
   if cut > 0 { reads_in_two(model.read(input[0]), input[1..], cut - 1) }
+}
+
+pub proof fn reads_joined(model: Model, first: [u8], second: [u8]) {
+  claim model.read_all(first + second) == model.read_all(first).read_all(second)
+
+  reads_in_two(model, first + second, first.size)
 }
 
 // The next two are why the translator may take a run of bytes at once.

@@ -38,6 +38,22 @@ pub type State =
   | malformed  // The rest of a line that has had a problem.
   | malformed_escape
 
+// An argument is a placeholder, or a plural apart from its branches.
+pub spec type Place = between_lines | before_message | comment | text | argument | malformed
+
+pub spec fn State.place(self) -> Place {
+  match self {
+    :line_start | :after_cr => :between_lines
+    :bom_2 | :bom_3 | :indent | :key | :after_key | :before_message => :before_message
+    :comment => :comment
+    :text | :escape | :hex_4 | :hex_3 | :hex_2 | :hex_1 => :text
+    :tail_3 | :tail_2 | :tail_1 | :after_e0 | :after_ed | :after_f0 | :after_f4 => :text
+    :before_name | :name | :after_name | :before_kind | :kind | :after_kind => :argument
+    :before_selector | :category | :before_number | :number | :after_selector => :argument
+    :malformed | :malformed_escape => :malformed
+  }
+}
+
 // What the translator does with a byte. One that it "leaves" is read again in the next state.
 pub type Action =
   | leave  // Only changes the state.
@@ -215,6 +231,8 @@ fn tabulate<T: Plain>(cell: fn(State, u8) -> T) -> [[T; 256]; State.all.size] {
 const steps = tabulate((state, byte) => rule(state, classify(byte), byte))
 
 pub fn State.step(self, byte: u8) -> Step {
+  claim result == rule(self, classify(byte), byte)
+
   // A byte can't be left for ever.
   claim if result.action.leaves_byte() { result.next.most_leaves() < @most_leaves() }
 

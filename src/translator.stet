@@ -34,15 +34,6 @@ pub spec fn Translator.model(self) -> Model {
   }
 }
 
-// Between lines, no brace, length or column is left from the line before.
-spec fn Translator.has_no_leftovers(self) -> Bool {
-  if @state is :line_start | :after_cr {
-    @nesting.depth == 0 and @nesting.innermost == Scope {} and @column == 1
-  } else {
-    true
-  }
-}
-
 pub fn Translator.new() -> Translator {
   claim result.model() == Model {}
 
@@ -52,48 +43,60 @@ pub fn Translator.new() -> Translator {
 // Translates the next piece of the catalog, which may be cut anywhere. All of its output has been
 // passed to `write` when this returns.
 pub fn Translator.feed<E>(edit self, input: [u8], write: fn([u8]) fails E, report: fn(Report)) {
-  proved require @has_no_leftovers()
+  proved require @model().is_sound()
 
   claim if succeeds { @model() == (old self).model().read_all(input) }
   claim if succeeds { @output.flushed == @model().catalog }
 
   // Whatever a line held, the next starts afresh.
-  claim if succeeds { @has_no_leftovers() }
+  claim if succeeds { @model().is_sound() }
   claim if succeeds and input.last() == '\n' { @state is :line_start }
 
   @scan(input, write, report)
   @output.flush(write)
 }
 
-// Ends the last line as a line break would, without adding one to the output.
-pub fn Translator.finish<E>(take self, write: fn([u8]) fails E, report: fn(Report)) {
+// Ends the last line as a line break would, without adding one to the output. For proofs, it
+// returns all that has been written and reported.
+pub fn Translator.finish<E>(
+  take self,
+  write: fn([u8]) fails E,
+  report: fn(Report),
+) -> ProofOnly<model.Outcome> {
+  proved require @model().is_sound()
+  claim if succeeds { result == (old self).model().finish() }
+
   @scan("\n", write, report)
   @output.drop_last()
   @output.flush(write)
+  proof_only(model.Outcome { catalog: @output.flushed, reports: @reported })
 }
 
 // Once it's made, a translator never allocates, and it gets through any input. That can't be
 // claimed of `feed` and `finish` themselves, since their callbacks may allocate or wait.
 pub fn translate_and_discard(take translator: Translator, input: [u8]) {
-  proved require translator.has_no_leftovers()
+  proved require translator.model().is_sound()
   claim never allocates
   claim terminates
 
   translator.feed(input, _ => {}, _ => {})
-  translator.finish(_ => {}, _ => {})
+  _ = translator.finish(_ => {}, _ => {})
 }
 
 fn Translator.scan<E>(edit self, input: [u8], write: fn([u8]) fails E, report: fn(Report)) {
+  proved require @model().is_sound()
   claim if succeeds { @model() == (old self).model().read_all(input) }
-  claim if succeeds and (old self).has_no_leftovers() { @has_no_leftovers() }
+  claim if succeeds { @model().is_sound() }
   claim if succeeds and input.last() == '\n' { @state is :line_start }
 
   var at = 0
   while at < input.size {
     invariant @model().read_all(input[at..]) == (old self).model().read_all(input)
+    invariant @model().is_sound()
     decreases (input.size - at, @state.most_leaves())
 
     proof model.reads_by_steps(@model(), input[at..])
+    proof model.act_keeps_it_sound(@model(), input[at])
     spec expected = @model().act(input[at])
 
     byte = input[at]
@@ -203,11 +206,13 @@ fn Translator.keep(edit self, byte: u8) {
 fn Translator.keep_run(edit self, input: [u8]) -> Size {
   claim result <= input.size
   claim @model().read_all(input[result..]) == (old self).model().read_all(input)
+  claim if (old self).model().is_sound() { @model().is_sound() }
 
   state = @state
   taken = @output.put_while(input, byte => state.only_keeps(byte))
   proof model.reads_kept_run((old self).model(), input[..taken])
   proof model.reads_in_two((old self).model(), input, taken)
+  proof model.reading_keeps_it_sound((old self).model(), input[..taken])
   @column += taken
   taken
 }
@@ -216,10 +221,12 @@ fn Translator.accent_run(edit self, input: [u8]) -> Size {
   proved require @state is :text
   claim result <= input.size
   claim @model().read_all(input[result..]) == (old self).model().read_all(input)
+  claim if (old self).model().is_sound() { @model().is_sound() }
 
   taken = @output.accent_while(input, byte => State.text.step(byte).action is :accent)
   proof model.reads_accented_run((old self).model(), input[..taken])
   proof model.reads_in_two((old self).model(), input, taken)
+  proof model.reading_keeps_it_sound((old self).model(), input[..taken])
   @column += taken
   @nesting.innermost.visible_length += taken
   taken
@@ -269,6 +276,8 @@ fn Translator.end_line(edit self, line_break: u8, report: fn(Report)) {
   @output.put(line_break)
   @line += 1
   @column = 1
+  @token_column = 1
+  @word = keywords.empty
 }
 
 // The rest of the line is then copied as it is.

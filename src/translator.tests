@@ -7,7 +7,7 @@ fn run(input: [u8], piece_size: Int = 1 << 20) -> Outcome {
     translator.feed(piece, bytes => catalog.extend(bytes), report => reports.push(report))
   }
 
-  translator.finish(bytes => catalog.extend(bytes), report => reports.push(report))
+  _ = translator.finish(bytes => catalog.extend(bytes), report => reports.push(report))
   Outcome { catalog, reports }
 }
 
@@ -144,7 +144,7 @@ test "a message of 8 MB is translated in 1 MB of memory" {
       translator.feed(piece, bytes => { size += bytes.size }, _ => {})
     }
 
-    translator.finish(bytes => { size += bytes.size }, _ => {})
+    _ = translator.finish(bytes => { size += bytes.size }, _ => {})
     size
   })
 
