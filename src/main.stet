@@ -3,6 +3,7 @@
 // Writes the test catalog to standard output, and reports malformed messages on standard error.
 import cli
 import io
+import ./counts
 import ./model { Model }
 import ./problems { Report }
 import ./translator { Translator }
@@ -66,6 +67,8 @@ fn translate(file: cli.FileOrDash?, edit reporter: Reporter) -> ProofOnly<model.
 }
 
 fn main() -> u8 {
+  claim never panics except [counts.add]
+
   options = cli.read<Options>("pseudoloc") catch e { return cli.report(e) }
   var reporter = Reporter { source: options.file?.text() else "-" }
   _ = translate(options.file, edit reporter) catch e {

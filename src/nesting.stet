@@ -1,4 +1,5 @@
 // The fixed stack of the braces that are open on a line.
+import ./counts
 import ./model
 
 pub const max_depth = 64
@@ -40,7 +41,7 @@ pub fn Nesting.open(edit self, column: Int) {
     @innermost = Scope { column }
   }
 
-  @depth += 1
+  counts.add(edit @depth, 1)
 }
 
 pub fn Nesting.close(edit self) {

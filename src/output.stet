@@ -58,8 +58,9 @@ pub fn Output.make_room<E>(edit self, needed: Size, write: fn([u8]) fails E) {
 }
 
 pub fn Output.put(edit self, byte: u8) {
+  proved require @room() > 0
   claim @contents() == (old self).contents() + [byte]
-  claim @size == old @size + 1
+  claim @room() == (old self).room() - 1
 
   @bytes[@size] = byte
   @size += 1
@@ -106,6 +107,7 @@ pub inline fn Output.accent_while(edit self, input: [u8], passes: fn(u8) -> Bool
 
 // Takes back a byte that was just put.
 pub fn Output.drop_last(edit self) {
+  proved require @room() < capacity
   claim @contents() == (old self).contents()[..(old self).contents().size - 1]
 
   @size -= 1

@@ -1,4 +1,5 @@
 // Runs the state table over a catalog that arrives in pieces, and writes the test catalog.
+import ./counts
 import ./growth
 import ./keywords { Word }
 import ./model { Model }
@@ -14,8 +15,8 @@ pub type Translator {
   output: Output,
   nesting: Nesting,
   state: State = :line_start,
-  line: Int = 1,
-  column: Int = 1,  // The column of the next character.
+  line: Size = 1,
+  column: Size = 1,  // The column of the next character.
   token_column: Int = 1,
   word: Word = keywords.empty,
   reported: ProofOnly<List<model.Report>> = proof_only([]),  // All that was passed to `report`.
@@ -45,6 +46,7 @@ pub fn Translator.new() -> Translator {
 pub fn Translator.feed<E>(edit self, input: [u8], write: fn([u8]) fails E, report: fn(Report)) {
   proved require @model().is_sound()
 
+  claim never panics except [counts.add]
   claim if succeeds { @model() == (old self).model().read_all(input) }
   claim if succeeds { @output.flushed == @model().catalog }
 
@@ -64,6 +66,7 @@ pub fn Translator.finish<E>(
   report: fn(Report),
 ) -> ProofOnly<model.Outcome> {
   proved require @model().is_sound()
+  claim never panics except [counts.add]
   claim if succeeds { result == (old self).model().finish() }
 
   @scan("\n", write, report)
@@ -85,14 +88,21 @@ pub fn translate_and_discard(take translator: Translator, input: [u8]) {
 
 fn Translator.scan<E>(edit self, input: [u8], write: fn([u8]) fails E, report: fn(Report)) {
   proved require @model().is_sound()
+  claim never panics except [counts.add]
   claim if succeeds { @model() == (old self).model().read_all(input) }
   claim if succeeds { @model().is_sound() }
-  claim if succeeds and input.last() == '\n' { @state is :line_start }
+  claim if succeeds and input.last() == '\n' {
+    @state is :line_start and @output.room() < output.capacity
+  }
 
   var at = 0
   while at < input.size {
     invariant @model().read_all(input[at..]) == (old self).model().read_all(input)
     invariant @model().is_sound()
+    invariant if at == input.size and input.last() == '\n' {
+      @state is :line_start and @output.room() < output.capacity
+    }
+
     decreases (input.size - at, @state.most_leaves())
 
     proof model.reads_by_steps(@model(), input[at..])
@@ -123,11 +133,11 @@ fn Translator.scan<E>(edit self, input: [u8], write: fn([u8]) fails E, report: f
       :begin_token => @begin_token(byte)
       :begin_character => {
         @begin_token(byte)
-        @nesting.innermost.visible_length += 1
+        counts.add(edit @nesting.innermost.visible_length, 1)
       }
       :number_sign => {
         @keep(byte)
-        if @nesting.depth == 0 { @nesting.innermost.visible_length += 1 }
+        if @nesting.depth == 0 { counts.add(edit @nesting.innermost.visible_length, 1) }
       }
       :begin_word => {
         @begin_token(byte)
@@ -195,10 +205,11 @@ fn Translator.scan<E>(edit self, input: [u8], write: fn([u8]) fails E, report: f
 }
 
 fn Translator.keep(edit self, byte: u8) {
+  proved require @output.room() > 0
   claim @model() == (old self).model().keep(byte)
 
   @output.put(byte)
-  @column += Int(byte is not 0x80..=0xBF)
+  counts.add(edit @column, Int(byte is not 0x80..=0xBF))
 }
 
 // Most bytes are in runs that repeat one step. These two loops take a run at once, so that a byte's
@@ -213,7 +224,7 @@ fn Translator.keep_run(edit self, input: [u8]) -> Size {
   proof model.reads_kept_run((old self).model(), input[..taken])
   proof model.reads_in_two((old self).model(), input, taken)
   proof model.reading_keeps_it_sound((old self).model(), input[..taken])
-  @column += taken
+  counts.add(edit @column, taken)
   taken
 }
 
@@ -227,12 +238,13 @@ fn Translator.accent_run(edit self, input: [u8]) -> Size {
   proof model.reads_accented_run((old self).model(), input[..taken])
   proof model.reads_in_two((old self).model(), input, taken)
   proof model.reading_keeps_it_sound((old self).model(), input[..taken])
-  @column += taken
-  @nesting.innermost.visible_length += taken
+  counts.add(edit @column, taken)
+  counts.add(edit @nesting.innermost.visible_length, taken)
   taken
 }
 
 fn Translator.begin_token(edit self, byte: u8) {
+  proved require @output.room() > 0
   claim @model() == (old self).model().begin_token(byte)
 
   @token_column = @column
@@ -241,6 +253,7 @@ fn Translator.begin_token(edit self, byte: u8) {
 
 fn Translator.close_branch<E>(edit self, write: fn([u8]) fails E, report: fn(Report)) {
   claim if succeeds { @model() == (old self).model().close_branch() }
+  claim if succeeds and (old self).output.room() > 0 { @output.room() > 0 }
 
   if @nesting.depth == 0 { return @reject(:stray_brace, @column, report) }
   @pad(write)
@@ -248,6 +261,7 @@ fn Translator.close_branch<E>(edit self, write: fn([u8]) fails E, report: fn(Rep
 }
 
 fn Translator.close_plural(edit self, report: fn(Report)) {
+  proved require @nesting.depth > 0
   claim @model() == (old self).model().close_plural()
 
   plural = @nesting.innermost
@@ -257,13 +271,16 @@ fn Translator.close_plural(edit self, report: fn(Report)) {
 
 fn Translator.pad<E>(edit self, write: fn([u8]) fails E) {
   claim if succeeds { @model() == (old self).model().pad() }
+  claim if succeeds { @output.room() >= max_action_bytes }
 
   @output.pad(growth.padding(@nesting.innermost.visible_length), write)
   @output.make_room(max_action_bytes, write)
 }
 
 fn Translator.end_line(edit self, line_break: u8, report: fn(Report)) {
+  proved require @output.room() > 0
   claim @model() == (old self).model().end_line(line_break)
+  claim @output.room() < output.capacity
 
   for index in 0..@nesting.held() {
     invariant @reported
@@ -274,7 +291,7 @@ fn Translator.end_line(edit self, line_break: u8, report: fn(Report)) {
 
   @nesting.clear()
   @output.put(line_break)
-  @line += 1
+  counts.add(edit @line, 1)
   @column = 1
   @token_column = 1
   @word = keywords.empty
