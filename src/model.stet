@@ -1,5 +1,5 @@
 // What the translator does, one byte at a time, with no buffer and no shortcuts. It's only for
-// proofs. The translator is proved to follow it.
+// proofs. The translator is proved to follow it, and rules/ proves the spec's rules of it.
 import ./accents
 import ./growth
 import ./keywords { Word }
@@ -225,6 +225,13 @@ pub proof fn reads_joined(model: Model, first: [u8], second: [u8]) {
   claim model.read_all(first + second) == model.read_all(first).read_all(second)
 
   reads_in_two(model, first + second, first.size)
+}
+
+pub proof fn reads_last(model: Model, input: [u8]) {
+  require input.size > 0
+  claim model.read_all(input) == model.read_all(input[..input.size - 1]).read(input[input.size - 1])
+
+  reads_in_two(model, input, input.size - 1)
 }
 
 // The next two are why the translator may take a run of bytes at once.
