@@ -13,8 +13,15 @@ pub const glyphs: [Glyph; 256] = all_glyphs()
 pub spec fn lookalike(byte: u8) -> [u8] { glyphs[byte].bytes.le_bytes()[..glyphs[byte].size] }
 pub spec fn accented(text: [u8]) -> [u8] { text.flat_map(byte => lookalike(byte)) }
 
+// A letter becomes one character that isn't ASCII, so it can't be taken for syntax.
 claim every byte: u8 {
-  if not byte.is_letter() { lookalike(byte) == [byte] }
+  if byte.is_letter() {
+    lookalike(byte).size > 1
+      and utf8_whole(lookalike(byte), 0)
+      and lookalike(byte).size == utf8_width(lookalike(byte)[0])
+  } else {
+    lookalike(byte) == [byte]
+  }
 }
 
 fn all_glyphs() -> [Glyph; 256] {

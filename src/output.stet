@@ -11,6 +11,7 @@ const last_padding_word = "~~~~~~~~".bytes.load_le64(0)
 pub spec fn filler(count: Int) -> [u8] {
   require count >= 0
   claim result.size == count
+  claim every byte in result { byte is '~' | ' ' }
 
   if count > 8 { "~~~~~~~ ".bytes + filler(count - 8) } else { "~~~~~~~~".bytes[..count] }
 }
