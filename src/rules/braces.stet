@@ -3,7 +3,7 @@ import /src/model { Model, Report, translate }
 import /src/syntax { State }
 import ./lines { is_line_break }
 
-const byte_order_mark: [u8] = [0xEF, 0xBB, 0xBF]
+pub const byte_order_mark: [u8] = [0xEF, 0xBB, 0xBF]
 
 // Each of these is about the start of a line, up to some point.
 

@@ -1,0 +1,405 @@
+// Proves that every well-formed line is accepted, and translated as grammar.stet says.
+import /src/accents
+import /src/growth
+import /src/keywords
+import /src/model { Model, Nesting, Outcome, Scope, reads_joined, reads_kept_run, translate }
+import /src/output
+import /src/syntax { State }
+import ./braces { byte_order_mark }
+import ./grammar {
+  Branch, Entry, Part, Spaced, characters, has_other, is_blank, is_category, is_name_byte, padded,
+  source_of, source_of_branches, visible_length,
+}
+
+pub proof fn entries_are_translated(mark: [u8], entry: Entry) {
+  require mark == [] or mark == byte_order_mark, entry.is_well_formed()
+  claim translate(mark + entry.source())
+    == Outcome { catalog: mark + entry.translated().source(), reports: [] }
+
+  head = mark + entry.key.source() + ['='] + entry.blanks
+  message = source_of(entry.message)
+  before = Model {}.read_all(head)
+  opened = Model { ..before.write("["), state: :text }
+  reads_head(mark, entry)
+  reads_joined(Model {}, head, message)
+  prove mark + entry.source() == head + message
+  prove before.read_all(message).read('\n') == opened.read_all(message).read('\n') by {
+    if message.size > 0 { prove before.read(message[0]) == opened.read(message[0]) }
+  }
+
+  reads_parts(opened, entry.message)
+  source_of_padded(entry.message, false)
+  source_of_characters("[")
+  source_of_characters("]")
+  padding = output.filler(growth.promised(visible_length(entry.message, false)))
+  prove source_of(entry.translated().message) == ['['] + accented(entry.message) + padding + [']']
+  prove opened.read_all(message).read('\n').catalog
+    == head + ['['] + accented(entry.message) + padding + [']', '\n']
+}
+
+// The rest of this file is the proof. It has a lemma for each piece of the grammar.
+
+// The model wrote these bytes, and reported nothing.
+spec fn wrote(from: Model, to: Model, bytes: [u8]) -> Bool {
+  to.catalog == from.catalog + bytes and to.reports == from.reports
+}
+
+// It copies these bytes, and only its place in the syntax changes.
+spec fn copies(from: Model, bytes: [u8]) -> Bool {
+  wrote(from, from.read_all(bytes), bytes) and from.read_all(bytes).nesting == from.nesting
+}
+
+spec fn is_in_text(current: Model) -> Bool {
+  current.state is :text
+    and 0 <= current.nesting.depth <= 64
+    and current.nesting.outer.size == current.nesting.depth
+}
+
+spec fn accented(parts: [Part]) -> [u8] { source_of(parts.map(part => part.translated())) }
+
+proof fn source_of_characters(ascii: [u8]) {
+  claim source_of(characters(ascii)) == ascii
+
+  if ascii.size > 0 { source_of_characters(ascii[..ascii.size - 1]) }
+}
+
+proof fn source_of_padded(parts: [Part], is_in_branch: Bool) {
+  spec padding = output.filler(growth.promised(visible_length(parts, is_in_branch)))
+  claim source_of(padded(parts, is_in_branch)) == accented(parts) + padding
+
+  source_of_characters(padding)
+}
+
+proof fn reads_head(mark: [u8], entry: Entry) {
+  require mark == [] or mark == byte_order_mark, entry.is_well_formed()
+
+  spec head = mark + entry.key.source() + ['='] + entry.blanks
+  claim copies(Model {}, head) and Model {}.read_all(head).state is :before_message
+
+  key = entry.key.source()
+  marked = Model {}.read_all(mark)
+  indented = Model { ..marked, state: :indent }
+  prove copies(Model {}, mark) and marked.state is :line_start | :indent by {
+    unfold Model {}.read_all(mark) 4
+  }
+
+  prove marked.read(key[0]) == indented.read(key[0])
+  prove marked.read_all(key) == indented.read_all(key)
+  reads_name(indented, entry.key)
+  reads_kept_run(marked.read_all(key).read('='), entry.blanks)
+  reads_joined(Model {}, mark, key)
+  reads_around(Model {}, mark + key, '=', entry.blanks)
+}
+
+proof fn reads_around(from: Model, first: [u8], byte: u8, second: [u8]) {
+  claim from.read_all(first + [byte] + second) == from.read_all(first).read(byte).read_all(second)
+
+  reads_joined(from, first, [byte])
+  reads_joined(from, first + [byte], second)
+}
+
+proof fn reads_spaced(from: Model, spaced: Spaced) {
+  claim from.read_all(spaced.source())
+    == from.read_all(spaced.before).read_all(spaced.word).read_all(spaced.after)
+
+  reads_joined(from, spaced.before, spaced.word)
+  reads_joined(from, spaced.before + spaced.word, spaced.after)
+}
+
+// This is for a key too.
+proof fn reads_name(from: Model, name: Spaced) {
+  require from.state is :indent | :before_name, name.is_name()
+
+  spec to = from.read_all(name.source())
+  claim copies(from, name.source())
+  claim if from.state is :indent {
+    to.state is :key | :after_key
+  } else {
+    to.state is :name | :after_name
+  }
+
+  reads_spaced(from, name)
+  reads_kept_run(from, name.before)
+  at_word = from.read_all(name.before)
+  reads_kept_run(at_word.read(name.word[0]), name.word[1..])
+  if name.after.size > 0 {
+    reads_kept_run(at_word.read_all(name.word).read(name.after[0]), name.after[1..])
+  }
+}
+
+spec fn spelled(word: keywords.Word, letters: [u8]) -> keywords.Word {
+  if letters.size == 0 { word } else { spelled(word.followed_by(letters[0]), letters[1..]) }
+}
+
+proof fn reads_letters(from: Model, letters: [u8]) {
+  require from.state is :kind | :category, every byte in letters { is_name_byte(byte) }
+
+  spec to = from.read_all(letters)
+  claim copies(from, letters) and to.state == from.state and to.word == spelled(from.word, letters)
+
+  if letters.size > 0 { reads_letters(from.read(letters[0]), letters[1..]) }
+}
+
+proof fn keywords_are_recognized(word: [u8]) {
+  spec found = spelled(keywords.empty, word)
+  claim if word == "plural".bytes { found == keywords.plural }
+  claim if is_category(word) {
+    found.is_category() and (found == keywords.other) == (word == "other".bytes)
+  }
+
+  unfold spelled(keywords.empty, word) 7
+}
+
+proof fn reads_keyword(from: Model, word: [u8]) {
+  require from.state is :before_kind | :before_selector,
+    word.size > 0,
+    every byte in word { is_name_byte(byte) }
+
+  spec to = from.read_all(word)
+  claim copies(from, word) and to.word == spelled(keywords.empty, word)
+  claim to.state == if from.state is :before_kind { State.kind } else { State.category }
+
+  reads_letters(from.read(word[0]), word[1..])
+}
+
+// From after a plural's first comma to after its second.
+proof fn reads_kind(from: Model, kind: Spaced) {
+  require from.state is :before_kind, kind.has_only_blanks(), kind.word == "plural".bytes
+
+  spec to = from.read_all(kind.source()).read(',')
+  claim wrote(from, to, kind.source() + [','])
+    and to.nesting == from.nesting
+    and to.state is :before_selector
+
+  reads_spaced(from, kind)
+  reads_kept_run(from, kind.before)
+  reads_keyword(from.read_all(kind.before), kind.word)
+  keywords_are_recognized(kind.word)
+  at_end = from.read_all(kind.before).read_all(kind.word)
+  ended = Model { ..at_end, state: :after_kind }
+  prove at_end.read_all(kind.after).read(',') == ended.read_all(kind.after).read(',') by {
+    if kind.after.size > 0 {
+      prove at_end.read(kind.after[0]) == ended.read(kind.after[0])
+    }
+  }
+
+  reads_kept_run(ended, kind.after)
+}
+
+spec fn noting_other(nesting: Nesting, has_other: Bool) -> Nesting {
+  Nesting {
+    ..nesting,
+    innermost: Scope { ..nesting.innermost, has_other: nesting.innermost.has_other or has_other },
+  }
+}
+
+proof fn reads_selector_word(from: Model, word: [u8]) {
+  require from.state is :before_selector, Spaced { before: [], word, after: [] }.is_selector()
+
+  spec to = from.read_all(word)
+  spec ended = Model {
+    ..to,
+    state: :after_selector,
+    nesting: noting_other(from.nesting, word == "other".bytes),
+  }
+
+  claim wrote(from, to, word)
+  claim every next: u8 {
+    if next is ' ' | '\t' | '{' { to.read(next) == ended.read(next) }
+  }
+
+  if is_category(word) {
+    reads_keyword(from, word)
+    keywords_are_recognized(word)
+  } else {
+    reads_kept_run(from.read('=').read(word[1]), word[2..])
+    prove to == from.read('=').read_all(word[1..])
+    prove to == from.read('=').read(word[1]).read_all(word[2..])
+  }
+}
+
+// Up to just inside the branch's brace.
+proof fn reads_selector(from: Model, selector: Spaced) {
+  require from.state is :before_selector, from.nesting.depth < 64, selector.is_selector()
+
+  spec at_brace = from.read_all(selector.source())
+  spec to = at_brace.read('{')
+  spec plural = noting_other(from.nesting, selector.word == "other".bytes)
+  claim wrote(from, to, selector.source() + ['{']) and to.state is :text
+  claim to.nesting == plural.open(to.nesting.innermost.column)
+
+  reads_spaced(from, selector)
+  reads_kept_run(from, selector.before)
+  reads_selector_word(from.read_all(selector.before), selector.word)
+  at_end = from.read_all(selector.before).read_all(selector.word)
+  ended = Model { ..at_end, state: :after_selector, nesting: plural }
+  prove to == ended.read_all(selector.after).read('{') by {
+    if selector.after.size > 0 {
+      prove at_end.read(selector.after[0]) == ended.read(selector.after[0])
+    }
+  }
+
+  reads_kept_run(ended, selector.after)
+}
+
+spec fn is_in_plural(current: Model) -> Bool {
+  current.state is :before_selector
+    and 0 < current.nesting.depth < 64
+    and current.nesting.outer.size == current.nesting.depth
+}
+
+proof fn reads_branch_end(from: Model) {
+  require from.state is :text, from.nesting.depth > 0
+
+  spec to = from.read('}')
+  spec padding = output.filler(growth.promised(from.nesting.innermost.visible_length))
+  claim wrote(from, to, padding + ['}']) and to.state is :before_selector
+  claim to.nesting == from.nesting.close()
+}
+
+proof fn reads_branch(from: Model, branch: Branch) {
+  require is_in_plural(from), branch.is_well_formed(from.nesting.depth + 1)
+  decreases (64 - from.nesting.depth, 0, 0)
+
+  spec to = from.read_all(branch.source())
+  claim wrote(from, to, branch.translated().source()) and to.state is :before_selector
+  claim to.nesting == noting_other(from.nesting, branch.selector.word == "other".bytes)
+
+  inside = from.read_all(branch.selector.source()).read('{')
+  reads_selector(from, branch.selector)
+  reads_parts(inside, branch.parts)
+  reads_branch_end(inside.read_all(source_of(branch.parts)))
+  source_of_padded(branch.parts, true)
+  reads_around(from, branch.selector.source(), '{', source_of(branch.parts))
+  reads_joined(from, branch.selector.source() + ['{'] + source_of(branch.parts), ['}'])
+  prove to == inside.read_all(source_of(branch.parts)).read('}')
+}
+
+proof fn reads_branches(from: Model, branches: [Branch]) {
+  require is_in_plural(from),
+    every branch in branches { branch.is_well_formed(from.nesting.depth + 1) }
+  decreases (64 - from.nesting.depth, 1, branches.size)
+
+  spec to = from.read_all(source_of_branches(branches))
+  claim wrote(from, to, source_of_branches(branches.map(branch => branch.translated())))
+  claim to.state is :before_selector
+    and to.nesting == noting_other(from.nesting, has_other(branches))
+
+  if branches.last() is some(last) {
+    earlier = branches[..branches.size - 1]
+    reads_branches(from, earlier)
+    reads_branch(from.read_all(source_of_branches(earlier)), last)
+    reads_joined(from, source_of_branches(earlier), last.source())
+  }
+}
+
+// The model translates a part, and counts its visible length.
+spec fn translates(from: Model, part: Part) -> Bool {
+  to = from.read_all(part.source())
+  wrote(from, to, part.translated().source())
+    and to.state is :text
+    and to.nesting == from.lengthen(part.visible_length(from.nesting.depth > 0)).nesting
+}
+
+proof fn reads_character(from: Model, bytes: [u8]) {
+  require is_in_text(from), grammar.is_character(bytes)
+  claim translates(from, :character(bytes))
+
+  unfold from.read_all(bytes) 5
+}
+
+proof fn reads_escape(from: Model, bytes: [u8]) {
+  require is_in_text(from), grammar.is_escape(bytes)
+  claim translates(from, :escape(bytes))
+
+  prove from.read_all(['\\'] + bytes) == from.read('\\').read_all(bytes)
+
+  unfold from.read('\\').read_all(bytes) 6
+}
+
+proof fn reads_placeholder(from: Model, name: Spaced) {
+  require is_in_text(from), Part.placeholder(name).is_well_formed(from.nesting.depth)
+  claim translates(from, :placeholder(name))
+
+  reads_name(from.read('{'), name)
+  reads_around(from, [], '{', name.source())
+  reads_joined(from, ['{'] + name.source(), ['}'])
+}
+
+// From a plural's opening brace to after its second comma.
+proof fn reads_plural_start(from: Model, name: Spaced, kind: Spaced) {
+  require from.state is :text, from.nesting.depth < 64, name.is_name()
+  require kind.has_only_blanks(), kind.word == "plural".bytes
+
+  spec start = ['{'] + name.source() + [','] + kind.source() + [',']
+  spec to = from.read_all(start)
+  claim wrote(from, to, start) and to.state is :before_selector
+  claim to.nesting == from.nesting.open(from.column)
+
+  named = from.read('{').read_all(name.source())
+  prove from.read('{')
+    == Model { ..from.keep('{'), state: :before_name, nesting: from.nesting.open(from.column) }
+  reads_name(from.read('{'), name)
+  prove named.read(',') == Model { ..named.keep(','), state: :before_kind }
+  reads_kind(named.read(','), kind)
+  reads_around(from, [], '{', name.source())
+  reads_around(from, ['{'] + name.source(), ',', kind.source())
+  reads_around(from, ['{'] + name.source() + [','] + kind.source(), ',', [])
+}
+
+proof fn reads_plural_end(from: Model, blanks: [u8]) {
+  require from.state is :before_selector, from.nesting.innermost.has_other, is_blank(blanks)
+
+  spec to = from.read_all(blanks + ['}'])
+  claim wrote(from, to, blanks + ['}']) and to.state is :text and to.nesting == from.nesting.close()
+
+  reads_kept_run(from, blanks)
+  reads_around(from, blanks, '}', [])
+}
+
+proof fn reads_plural(from: Model, name: Spaced, kind: Spaced, branches: [Branch], blanks: [u8]) {
+  spec plural = Part.plural(name, kind, branches, blanks)
+
+  require is_in_text(from), plural.is_well_formed(from.nesting.depth)
+  decreases (64 - from.nesting.depth, 0, 0)
+
+  claim translates(from, plural)
+
+  start = ['{'] + name.source() + [','] + kind.source() + [',']
+  middle = source_of_branches(branches)
+  reads_plural_start(from, name, kind)
+  reads_branches(from.read_all(start), branches)
+  reads_plural_end(from.read_all(start).read_all(middle), blanks)
+  reads_joined(from, start, middle)
+  reads_joined(from, start + middle, blanks + ['}'])
+  prove plural.source() == start + middle + (blanks + ['}'])
+}
+
+proof fn reads_part(from: Model, part: Part) {
+  require is_in_text(from), part.is_well_formed(from.nesting.depth)
+  decreases (64 - from.nesting.depth, 1, 0)
+  claim translates(from, part)
+
+  if part is :character(bytes) { reads_character(from, bytes) }
+  if part is :escape(bytes) { reads_escape(from, bytes) }
+  if part is :placeholder(name) { reads_placeholder(from, name) }
+  if part is :plural(name, kind, branches, blanks) {
+    reads_plural(from, name, kind, branches, blanks)
+  }
+}
+
+proof fn reads_parts(from: Model, parts: [Part]) {
+  require is_in_text(from), every part in parts { part.is_well_formed(from.nesting.depth) }
+  decreases (64 - from.nesting.depth, 2, parts.size)
+
+  spec to = from.read_all(source_of(parts))
+  claim wrote(from, to, accented(parts)) and to.state is :text
+  claim to.nesting == from.lengthen(visible_length(parts, from.nesting.depth > 0)).nesting
+
+  if parts.last() is some(last) {
+    earlier = parts[..parts.size - 1]
+    reads_parts(from, earlier)
+    reads_part(from.read_all(source_of(earlier)), last)
+    reads_joined(from, source_of(earlier), last.source())
+  }
+}
