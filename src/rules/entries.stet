@@ -10,6 +10,7 @@ import ./grammar {
   Branch, Entry, Part, Spaced, characters, has_other, is_blank, is_category, is_name_byte, padded,
   source_of, source_of_branches, visible_length,
 }
+import ./lines { is_line_break }
 
 pub proof fn entries_are_translated(mark: [u8], entry: Entry) {
   require mark == [] or mark == byte_order_mark, entry.is_well_formed()
@@ -35,6 +36,27 @@ pub proof fn entries_are_translated(mark: [u8], entry: Entry) {
   prove source_of(entry.translated().message) == ['['] + accented(entry.message) + padding + [']']
   prove opened.read_all(message).read('\n').catalog
     == head + ['['] + accented(entry.message) + padding + [']', '\n']
+}
+
+// A blank line or a comment is copied, and never reported.
+pub proof fn comments_are_copied(mark: [u8], indent: [u8], comment: [u8]) {
+  require mark == [] or mark == byte_order_mark, is_blank(indent)
+  require comment == [] or comment[0] == '#', every byte in comment { not is_line_break(byte) }
+
+  spec line = mark + indent + comment
+  claim translate(line) == Outcome { catalog: line, reports: [] }
+
+  reads_mark(mark)
+  marked = Model {}.read_all(mark)
+  if indent.size > 0 { reads_kept_run(marked.read(indent[0]), indent[1..]) }
+  indented = marked.read_all(indent)
+  prove copies(marked, indent) and indented.state is :line_start | :indent
+  if comment.size > 0 { reads_comment(indented.read('#'), comment[1..]) }
+  last = indented.read_all(comment)
+  prove copies(indented, comment) and last.state is :line_start | :indent | :comment
+  prove wrote(last, last.read('\n'), "\n")
+  reads_joined(Model {}, mark, indent)
+  reads_joined(Model {}, mark + indent, comment)
 }
 
 // The rest of this file is the proof. It has a lemma for each piece of the grammar.
@@ -70,6 +92,20 @@ proof fn source_of_padded(parts: [Part], is_in_branch: Bool) {
   source_of_characters(padding)
 }
 
+proof fn reads_mark(mark: [u8]) {
+  require mark == [] or mark == byte_order_mark
+  claim copies(Model {}, mark) and Model {}.read_all(mark).state is :line_start | :indent
+
+  unfold Model {}.read_all(mark) 4
+}
+
+proof fn reads_comment(from: Model, text: [u8]) {
+  require from.state is :comment, every byte in text { not is_line_break(byte) }
+  claim copies(from, text) and from.read_all(text).state is :comment
+
+  if text.size > 0 { reads_comment(from.read(text[0]), text[1..]) }
+}
+
 proof fn reads_head(mark: [u8], entry: Entry) {
   require mark == [] or mark == byte_order_mark, entry.is_well_formed()
 
@@ -79,10 +115,7 @@ proof fn reads_head(mark: [u8], entry: Entry) {
   key = entry.key.source()
   marked = Model {}.read_all(mark)
   indented = Model { ..marked, state: :indent }
-  prove copies(Model {}, mark) and marked.state is :line_start | :indent by {
-    unfold Model {}.read_all(mark) 4
-  }
-
+  reads_mark(mark)
   prove marked.read(key[0]) == indented.read(key[0])
   prove marked.read_all(key) == indented.read_all(key)
   reads_name(indented, entry.key)

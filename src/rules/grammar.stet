@@ -159,6 +159,30 @@ pub spec fn Entry.translated(self) -> Entry {
   Entry { ..self, message: characters("[") + padded(@message, false) + characters("]") }
 }
 
+// An example, to show that these definitions mean what they seem to.
+pub proof fn example() {
+  spec name = Spaced { before: [], word: "n".bytes, after: [] }
+  spec branch = Branch {
+    selector: Spaced { ..name, word: "other".bytes },
+    parts: [:number_sign, :escape("t".bytes)],
+  }
+
+  spec plural = Part.plural(name, Spaced { ..name, word: "plural".bytes }, [branch], [])
+  spec entry = Entry { key: name, blanks: " ".bytes, message: [:character("a".bytes), plural] }
+  claim entry.is_well_formed()
+  claim entry.source() == `n= a{n,plural,other{#\t}}`.bytes
+  claim entry.translated().source() == `n= [å{n,plural,other{#\t~}}~]`.bytes
+
+  tilde = Part.character("~".bytes)
+  prove padded(branch.parts, true) == branch.parts + [tilde]
+  prove plural.translated().source() == `{n,plural,other{#\t~}}`.bytes
+  prove Part.character("a".bytes).translated() == :character("å".bytes)
+  prove padded(entry.message, false) == [:character("å".bytes), plural.translated(), tilde]
+  prove source_of(padded(entry.message, false)) == "å".bytes + plural.translated().source() + ['~']
+  prove source_of(entry.translated().message)
+    == ['['] + source_of(padded(entry.message, false)) + [']']
+}
+
 // A branch or a message grows by exactly what the table gives for its own visible length.
 pub proof fn grows_by_the_table(parts: [Part], is_in_branch: Bool) {
   spec length = visible_length(parts, is_in_branch)
