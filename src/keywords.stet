@@ -1,4 +1,5 @@
 // Recognizes keywords in words of any length that arrive a byte at a time.
+import ./rules/grammar
 
 // A word's last eight bytes. Keywords are shorter than that, and no word holds a zero byte, so a
 // word can only equal a keyword if it's all of that keyword.
@@ -19,6 +20,49 @@ fn spell(text: Str) -> Word {
   var word = empty
   for byte in text.bytes { word = word.followed_by(byte) }
   word
+}
+
+pub spec fn Word.followed_by_all(self, bytes: [u8]) -> Word {
+  last = bytes.last() else return self
+  @followed_by_all(bytes[..bytes.size - 1]).followed_by(last)
+}
+
+// Keeping only eight bytes never makes one word pass for another.
+pub proof fn recognizes_whole_words(word: [u8]) {
+  require every byte in word { byte != 0 }
+
+  spec found = empty.followed_by_all(word)
+  claim (found == plural) == (word == "plural".bytes)
+  claim (found == other) == (word == "other".bytes)
+  claim found.is_category() == grammar.is_category(word)
+
+  matches_only_itself(word, "plural")
+  matches_only_itself(word, "other")
+  matches_only_itself(word, "zero")
+  matches_only_itself(word, "one")
+  matches_only_itself(word, "two")
+  matches_only_itself(word, "few")
+  matches_only_itself(word, "many")
+}
+
+proof fn matches_only_itself(word: [u8], keyword: [u8]) {
+  require keyword.size < 8, every byte in word + keyword { byte != 0 }
+  claim (empty.followed_by_all(word) == empty.followed_by_all(keyword)) == (word == keyword)
+
+  ends_alike(word, keyword, 8)
+}
+
+proof fn ends_alike(a: [u8], b: [u8], count: Int) {
+  require b.size < count <= 8, every byte in a { byte != 0 }, every byte in b { byte != 0 }
+
+  spec limit = 1 << (8 * count)
+  claim if empty.followed_by_all(a).last_bytes % limit
+      == empty.followed_by_all(b).last_bytes % limit {
+    a == b
+  }
+
+  if a.size > 0 and b.size > 0 { ends_alike(a[..a.size - 1], b[..b.size - 1], count - 1) }
+  cases count
 }
 
 test "only a whole keyword is recognized" {

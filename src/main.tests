@@ -61,6 +61,15 @@ test "a reader that goes away ends the tool with 141" with scenarios {
   })
 }
 
+test "problems that were found are still reported if the output is lost" with scenarios {
+  with_tool(() => {
+    process = start_command("bad")
+    process.close_output()
+    expect process.wait_for_exit(1m) == 141
+    expect process.stderr() == "bad:1:4: expected '=' after the key\n"
+  })
+}
+
 // Each of these makes one part of a catalog long, by repeating it.
 table Stretch  | start: Str             | repeated: Str        | end: Str | is_reported: Bool {
   key          | "k"                    | "a"                  | "="      | false

@@ -114,10 +114,20 @@ test "braces beyond the stack still pair up, and the next message is whole" {
   expect run(input).catalog.ends_with("\nk=[ẋ~]")
 }
 
-// This passes through every state of the table.
 const sample: Text = "\u{FEFF} # \{é\r\n"
   + `a.b = H#é€😀\n\u00aF{ x }{n , plural , =10 {# a} one{{m,plural,other{b}}}other {} }`
   + "\u{800}\u{D7FF}\u{40000}\u{10FFFF}\r}\\\{\nz=z"
+
+// So changing each of its bytes tries every cell of the table.
+test "the sample passes through every state" {
+  var translator = Translator.new(), seen = Set<State>()
+  for byte in sample.bytes {
+    seen.add(translator.state)
+    translator.feed([byte], _ => {}, _ => {})
+  }
+
+  expect State.all.filter(state => not seen.has(state)) == []
+}
 
 test "the result is the same wherever the input is cut, or ends" {
   for size in 1..=sample.size {

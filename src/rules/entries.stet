@@ -160,39 +160,19 @@ proof fn reads_name(from: Model, name: Spaced) {
   }
 }
 
-spec fn spelled(word: keywords.Word, letters: [u8]) -> keywords.Word {
-  if letters.size == 0 { word } else { spelled(word.followed_by(letters[0]), letters[1..]) }
-}
-
-proof fn reads_letters(from: Model, letters: [u8]) {
-  require from.state is :kind | :category, every byte in letters { is_name_byte(byte) }
-
-  spec to = from.read_all(letters)
-  claim copies(from, letters) and to.state == from.state and to.word == spelled(from.word, letters)
-
-  if letters.size > 0 { reads_letters(from.read(letters[0]), letters[1..]) }
-}
-
-proof fn keywords_are_recognized(word: [u8]) {
-  spec found = spelled(keywords.empty, word)
-  claim if word == "plural".bytes { found == keywords.plural }
-  claim if is_category(word) {
-    found.is_category() and (found == keywords.other) == (word == "other".bytes)
-  }
-
-  unfold spelled(keywords.empty, word) 7
-}
-
 proof fn reads_keyword(from: Model, word: [u8]) {
   require from.state is :before_kind | :before_selector,
     word.size > 0,
     every byte in word { is_name_byte(byte) }
 
   spec to = from.read_all(word)
-  claim copies(from, word) and to.word == spelled(keywords.empty, word)
+  claim copies(from, word) and to.word == keywords.empty.followed_by_all(word)
   claim to.state == if from.state is :before_kind { State.kind } else { State.category }
 
-  reads_letters(from.read(word[0]), word[1..])
+  if word.size > 1 {
+    reads_keyword(from, word[..word.size - 1])
+    model.reads_last(from, word)
+  }
 }
 
 // From after a plural's first comma to after its second.
@@ -207,7 +187,7 @@ proof fn reads_kind(from: Model, kind: Spaced) {
   reads_spaced(from, kind)
   reads_kept_run(from, kind.before)
   reads_keyword(from.read_all(kind.before), kind.word)
-  keywords_are_recognized(kind.word)
+  keywords.recognizes_whole_words(kind.word)
   at_end = from.read_all(kind.before).read_all(kind.word)
   ended = Model { ..at_end, state: :after_kind }
   prove at_end.read_all(kind.after).read(',') == ended.read_all(kind.after).read(',') by {
@@ -243,7 +223,7 @@ proof fn reads_selector_word(from: Model, word: [u8]) {
 
   if is_category(word) {
     reads_keyword(from, word)
-    keywords_are_recognized(word)
+    keywords.recognizes_whole_words(word)
   } else {
     reads_kept_run(from.read('=').read(word[1]), word[2..])
     prove to == from.read('=').read_all(word[1..])
