@@ -62,7 +62,6 @@ proof fn ends_alike(a: [u8], b: [u8], count: Int) {
   }
 
   if a.size > 0 and b.size > 0 { ends_alike(a[..a.size - 1], b[..b.size - 1], count - 1) }
-  cases count
 }
 
 test "only a whole keyword is recognized" {

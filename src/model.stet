@@ -223,15 +223,11 @@ pub proof fn reads_in_two(model: Model, input: [u8], cut: Int) {
 
 pub proof fn reads_joined(model: Model, first: [u8], second: [u8]) {
   claim model.read_all(first + second) == model.read_all(first).read_all(second)
-
-  reads_in_two(model, first + second, first.size)
 }
 
 pub proof fn reads_last(model: Model, input: [u8]) {
   require input.size > 0
   claim model.read_all(input) == model.read_all(input[..input.size - 1]).read(input[input.size - 1])
-
-  reads_in_two(model, input, input.size - 1)
 }
 
 // The next two are why the translator may take a run of bytes at once.

@@ -119,17 +119,6 @@ proof fn read_follows(current: Model, start: [u8], byte: u8) {
   read_moves_on(current, byte)
   read_changes_state(current, byte)
   read_pairs_braces(current, byte)
-  prove (start + [byte])[..start.size] == start
-  next = current.read(byte)
-  line = start + [byte]
-  prove (line == byte_order_mark) == (start == [0xEF, 0xBB] and byte == 0xBF)
-  prove (line == [0xEF, 0xBB]) == (start == [0xEF] and byte == 0xBB)
-  prove next.column == next_column(line)
-  prove next.nesting.depth == open_braces(line).size
-  prove next.nesting.columns() == outermost(open_braces(line))
-  prove (next.state is :line_start | :indent) == is_indent(line)
-  prove (next.state is :comment) == is_comment(line)
-  prove next.state is :comment or is_escaping(next.state) == escapes_next(line)
 }
 
 proof fn read_moves_on(current: Model, byte: u8) {

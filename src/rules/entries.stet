@@ -30,8 +30,6 @@ pub proof fn entries_are_translated(mark: [u8], entry: Entry) {
 
   reads_parts(opened, entry.message)
   source_of_padded(entry.message, false)
-  source_of_characters("[")
-  source_of_characters("]")
   padding = output.filler(growth.promised(visible_length(entry.message, false)))
   prove source_of(entry.translated().message) == ['['] + accented(entry.message) + padding + [']']
   prove opened.read_all(message).read('\n').catalog
@@ -126,9 +124,6 @@ proof fn reads_head(mark: [u8], entry: Entry) {
 
 proof fn reads_around(from: Model, first: [u8], byte: u8, second: [u8]) {
   claim from.read_all(first + [byte] + second) == from.read_all(first).read(byte).read_all(second)
-
-  reads_joined(from, first, [byte])
-  reads_joined(from, first + [byte], second)
 }
 
 proof fn reads_spaced(from: Model, spaced: Spaced) {
@@ -136,7 +131,6 @@ proof fn reads_spaced(from: Model, spaced: Spaced) {
     == from.read_all(spaced.before).read_all(spaced.word).read_all(spaced.after)
 
   reads_joined(from, spaced.before, spaced.word)
-  reads_joined(from, spaced.before + spaced.word, spaced.after)
 }
 
 // This is for a key too.
@@ -284,7 +278,6 @@ proof fn reads_branch(from: Model, branch: Branch) {
   reads_branch_end(inside.read_all(source_of(branch.parts)))
   source_of_padded(branch.parts, true)
   reads_around(from, branch.selector.source(), '{', source_of(branch.parts))
-  reads_joined(from, branch.selector.source() + ['{'] + source_of(branch.parts), ['}'])
   prove to == inside.read_all(source_of(branch.parts)).read('}')
 }
 
@@ -355,9 +348,7 @@ proof fn reads_plural_start(from: Model, name: Spaced, kind: Spaced) {
   reads_name(from.read('{'), name)
   prove named.read(',') == Model { ..named.keep(','), state: :before_kind }
   reads_kind(named.read(','), kind)
-  reads_around(from, [], '{', name.source())
   reads_around(from, ['{'] + name.source(), ',', kind.source())
-  reads_around(from, ['{'] + name.source() + [','] + kind.source(), ',', [])
 }
 
 proof fn reads_plural_end(from: Model, blanks: [u8]) {
@@ -385,7 +376,6 @@ proof fn reads_plural(from: Model, name: Spaced, kind: Spaced, branches: [Branch
   reads_plural_end(from.read_all(start).read_all(middle), blanks)
   reads_joined(from, start, middle)
   reads_joined(from, start + middle, blanks + ['}'])
-  prove plural.source() == start + middle + (blanks + ['}'])
 }
 
 proof fn reads_part(from: Model, part: Part) {
