@@ -52,6 +52,7 @@ proof fn matches_only_itself(word: [u8], keyword: [u8]) {
   ends_alike(word, keyword, 8)
 }
 
+// If a word's last `count` bytes are those of a shorter keyword, it's that keyword.
 proof fn ends_alike(a: [u8], b: [u8], count: Int) {
   require b.size < count <= 8, every byte in a { byte != 0 }, every byte in b { byte != 0 }
 
@@ -62,6 +63,9 @@ proof fn ends_alike(a: [u8], b: [u8], count: Int) {
   }
 
   if a.size > 0 and b.size > 0 { ends_alike(a[..a.size - 1], b[..b.size - 1], count - 1) }
+
+  // With a constant for `limit`, this proof is quicker.
+  cases count
 }
 
 test "only a whole keyword is recognized" {

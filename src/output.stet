@@ -88,6 +88,7 @@ pub inline fn Output.put_while(edit self, input: [u8], passes: fn(u8) -> Bool) -
 pub inline fn Output.accent_while(edit self, input: [u8], passes: fn(u8) -> Bool) -> Size {
   claim result <= input.size and every i in 0..result { passes(input[i]) }
   claim @contents() == (old self).contents() + accents.accented(input[..result])
+  claim if input.size > 0 and passes(input[0]) and (old self).room() >= 4 { result > 0 }
 
   edit room = @bytes[@size..]
   var taken = 0, written = 0

@@ -231,6 +231,7 @@ fn tabulate<T: Plain>(cell: fn(State, u8) -> T) -> [[T; 256]; State.all.size] {
 const steps = tabulate((state, byte) => rule(state, classify(byte), byte))
 
 pub fn State.step(self, byte: u8) -> Step {
+  // The table that was worked out holds just what the rules say.
   claim result == rule(self, classify(byte), byte)
 
   // A byte can't be left for ever.

@@ -229,8 +229,9 @@ fn Translator.keep_run(edit self, input: [u8]) -> Size {
 }
 
 fn Translator.accent_run(edit self, input: [u8]) -> Size {
-  proved require @state is :text
-  claim result <= input.size
+  proved require @state is :text and @output.room() >= max_action_bytes
+  proved require input.size > 0 and @state.step(input[0]).action is :accent
+  claim 0 < result <= input.size
   claim @model().read_all(input[result..]) == (old self).model().read_all(input)
   claim if (old self).model().is_sound() { @model().is_sound() }
 
