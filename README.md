@@ -53,19 +53,40 @@ translated as far as the mistake, and the rest is copied, with no closing bracke
 
 ## What's checked
 
-**Proved**
+**Proved.** For all the input that it reads, however that's cut into pieces, the translator writes
+and reports just what the byte-at-a-time model in src/model.stet does. The rules below are proved of
+that model, in src/rules/. They're stated without the state table, so a slip there can't hide.
+- A well-formed line is never reported. A comment or a blank line is copied, and a message is
+  bracketed, accented and still well formed (entries.stet, by the grammar in grammar.stet).
+- Its key, names, selectors and escapes come through byte for byte, and each branch grows by exactly
+  the table's amount for its own visible length.
+- Even on a malformed line, the key, the names and the selectors are copied as they are, and so is
+  the rest of the line once a mistake has been reported (braces.stet).
+- Outside comments, each brace that a line leaves open is reported once, at the line and column
+  where it opened, up to the outermost 64. No other brace is called unclosed (braces.stet).
+- Whatever a line holds, the lines after it get the output and the reports that they'd get alone,
+  apart from their line numbers. Line breaks are kept (lines.stet).
+
+These are proved of the code itself:
+- No input makes the program panic, unless a count of lines, columns, characters or braces passes
+  2^56. That's checked at run time.
+- The translator gets through any input, and allocates nothing once it's made. Less than 32 KB of
+  reports is left waiting to be printed.
 - The table adds between 30% and 100%, and never adds less to a longer text.
-- The state table only asks for accents and padding while it's reading text.
-- Whenever a piece of input ends with an LF, the translator is at the start of a line. At the start
-  of a line it has no open brace, length or column left over, whatever came before.
+- A word of any length is only taken for a keyword if it is one.
 
-**Only tested**, against a separate plain translator, on generated messages and on every one-byte
-change and cut of a sample:
-- Keys, names, selectors and escapes come through byte for byte.
-- Each branch gets exactly the table's padding, and a well-formed message stays well formed.
-- Each mistake is reported at the right place, and the next message's output is unchanged.
-- The result doesn't depend on how the input is cut into pieces.
+**Where the proofs stop.** They follow a record of what the translator passes to its two callbacks,
+for output and for reports. `Output.flush` and `Translator.send` are proved to record what they pass
+on, but it's only tested that no other code calls the callbacks or changes the record.
 
-Fixed memory is tested too, and indexes and sums that aren't proved safe are checked at run time.
+**Only tested:**
+- Every malformed line is reported, with the right mistake at the right column. Apart from unclosed
+  braces, that's only compared with a separate plain translator, on generated messages and on every
+  one-byte change and cut of a sample that reaches every state. So is the text before the mistake.
+- Which lookalike each letter gets. It's only proved to be one character that isn't ASCII.
+- The command line, the printing of the output and the reports, and the exit codes.
+- The whole program's memory, which stays under 512 KB while any one part of a catalog, or the lines
+  that are reported, grow to 2 MB.
+
 Measured by hand, a message of 1 MB and one of 5 GB both take under 1 MB of memory, and a catalog of
 3 million short messages (273 MB) takes under a second.
