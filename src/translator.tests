@@ -52,6 +52,13 @@ test "a problem is reported by its line, and its column in characters" {
   expect reported(concat(["k=caf", [0xE9], " au lait"])) == "1:6 not_utf8"
 }
 
+test "a brace is reported where it opened in a catalog that was saved as Latin-1" {
+  // These are `k=£{n` and `ask = ¿Borrar «{name»?`.
+  expect reported(concat(["k=", [0xA3], `{n`])) == "1:3 not_utf8, 1:4 unclosed_brace"
+  expect reported(concat(["ask = ", [0xBF], "Borrar ", [0xAB], `{name`, [0xBB], "?"]))
+    == "1:7 not_utf8, 1:16 unclosed_brace"
+}
+
 test "the rest of a malformed line is copied, and the next line is whole" {
   expect run("a=x\\q y\\\nb=x").catalog == "a=[ẋ\\q y\\\nb=[ẋ~]".bytes
 }
