@@ -35,7 +35,7 @@ fn translate_line(line: [u8], number: Int, edit outcome: Outcome) {
 
   for at in unclosed_braces(line).first_items(64) { found.push((:unclosed_brace, at)) }
   for (problem, at) in found {
-    column = 1 + line[..at].count(byte => byte < 0x80 or byte > 0xBF)
+    column = 1 + line[..at].utf8_lossy().char_count()
     outcome.reports.push(Report { line: number, column, problem })
   }
 

@@ -59,6 +59,20 @@ test "a brace is reported where it opened in a catalog that was saved as Latin-1
     == "1:7 not_utf8, 1:16 unclosed_brace"
 }
 
+test "a brace's column is the one that an editor shows, whatever bytes come before it" {
+  start = each("", "k=", `k=\`, "k=}")
+  first = each(u8(0x80), 0xBF, 0xC1, 0xC2, 0xDF, 0xE0, 0xE1, 0xED, 0xEF, 0xF0, 0xF1, 0xF4, 0xF5)
+  edges: List<u8> = ['a', 0x80, 0x8F, 0x90, 0x9F, 0xA0, 0xBB, 0xC2]
+  for second in edges {
+    for third in edges {
+      before = concat([start, [first, second, third, 0x80, 0x80]])
+      column = before.utf8_lossy().char_count() + 1
+      expect run(concat([before, `{`])).reports.last()
+        == Report { line: 1, column, problem: :unclosed_brace }
+    }
+  }
+}
+
 test "the rest of a malformed line is copied, and the next line is whole" {
   expect run("a=x\\q y\\\nb=x").catalog == "a=[ẋ\\q y\\\nb=[ẋ~]".bytes
 }

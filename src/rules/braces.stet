@@ -22,11 +22,21 @@ spec fn escapes_next(start: [u8]) -> Bool {
   start.last() == '\\' and not escapes_next(start[..start.size - 1])
 }
 
-// A byte that continues a UTF-8 character takes no column.
+// Whether its last `size` bytes are a UTF-8 character, or the first bytes of one.
+spec fn ends_in_character(start: [u8], size: Int) -> Bool {
+  if not 0 < size <= start.size { return false }
+  end = start[start.size - size..]
+  size <= utf8_width(end[0]) and utf8_whole(end + [0x80, 0x80], 0)
+}
+
+spec fn last_byte_continues(start: [u8]) -> Bool {
+  ends_in_character(start, 2) or ends_in_character(start, 3) or ends_in_character(start, 4)
+}
+
+// A character takes one column, even if it's cut short, and so does each byte that's part of none.
 spec fn next_column(start: [u8]) -> Int {
-  last = start.last() else return 1
-  if start == byte_order_mark { return 1 }
-  next_column(start[..start.size - 1]) + Int(last is not 0x80..=0xBF)
+  if start == [] or start == byte_order_mark { return 1 }
+  next_column(start[..start.size - 1]) + Int(not last_byte_continues(start))
 }
 
 // The column of each brace that's open, from left to right.
