@@ -21,7 +21,9 @@
 ## Other rules
 - A line ends at LF, CR LF or a lone CR, and keeps its line break. None is added to a last line.
 - A byte order mark is kept at the start of any line, and takes no column.
-- Columns count code points from 1, and standard input is named `-` in a report.
+- Columns count code points from 1. Bytes that aren't UTF-8 take one for each `�` that a UTF-8 editor
+  shows for them.
+- Standard input is named `-` in a report.
 - Spaces and tabs after `=` stay outside the brackets, but those at a message's end are text. They're
   also allowed around a key, a name, `plural` and a selector.
 - An empty message becomes `[]`. The brackets are extra to the padding.

@@ -1,6 +1,7 @@
 // What the translator does, one byte at a time, with no buffer and no shortcuts. It's only for
 // proofs. The translator is proved to follow it, and rules/ proves the spec's rules of it.
 import ./accents
+import ./columns { Awaited }
 import ./growth
 import ./keywords { Word }
 import ./nesting { max_depth }
@@ -41,6 +42,7 @@ pub spec data Model {
   state: State = :line_start,
   line: Int = 1,
   column: Int = 1,
+  awaited: Awaited = columns.nothing,
   token_column: Int = 1,
   word: Word = keywords.empty,
 }
@@ -87,8 +89,8 @@ pub spec fn Model.act(self, byte: u8) -> Model {
   match step.action {
     :leave => next
     :keep => next.keep(byte)
-    :keep_margin => Model { ..next.write([byte]), column: 1 }
-    :accent => Model { ..next.write(accents.lookalike(byte)), column: @column + 1 }.lengthen(1)
+    :keep_margin => Model { ..next.write([byte]), column: 1, awaited: columns.nothing }
+    :accent => next.write(accents.lookalike(byte)).pass_ascii(1).lengthen(1)
     :begin_token => next.begin_token(byte)
     :begin_character => next.begin_token(byte).lengthen(1)
     :number_sign => if @nesting.depth == 0 { next.keep(byte).lengthen(1) } else { next.keep(byte) }
@@ -115,7 +117,16 @@ pub spec fn Model.act(self, byte: u8) -> Model {
 pub spec fn Model.write(self, bytes: [u8]) -> Model { Model { ..self, catalog: @catalog + bytes } }
 
 pub spec fn Model.keep(self, byte: u8) -> Model {
-  Model { ..@write([byte]), column: if byte is 0x80..=0xBF { @column } else { @column + 1 } }
+  column = if @awaited.accepts(byte) { @column } else { @column + 1 }
+  Model { ..@write([byte]), column, awaited: @awaited.after(byte) }
+}
+
+pub spec fn Model.pass_ascii(self, count: Int) -> Model {
+  if count == 0 {
+    self
+  } else {
+    Model { ..self, column: @column + count, awaited: columns.nothing }
+  }
 }
 
 pub spec fn Model.lengthen(self, count: Int) -> Model {
@@ -166,8 +177,8 @@ pub spec fn Model.pad(self) -> Model {
   @write(output.filler(growth.promised(@nesting.innermost.visible_length)))
 }
 
-pub spec fn unclosed(line: Int, columns: [Int]) -> [Report] {
-  columns.map(column => Report { line, column, problem: :unclosed_brace })
+pub spec fn unclosed(line: Int, opened_at: [Int]) -> [Report] {
+  opened_at.map(column => Report { line, column, problem: :unclosed_brace })
 }
 
 pub spec fn Model.end_line(self, line_break: u8) -> Model {
@@ -236,7 +247,7 @@ pub proof fn reads_kept_run(model: Model, run: [u8]) {
     byte < 0x80 and model.state.step(byte) == Step { action: :keep, next: model.state }
   }
 
-  claim model.read_all(run) == Model { ..model.write(run), column: model.column + run.size }
+  claim model.read_all(run) == model.write(run).pass_ascii(run.size)
 
   if run.size > 0 { reads_kept_run(model.keep(run[0]), run[1..]) }
 }
@@ -244,9 +255,7 @@ pub proof fn reads_kept_run(model: Model, run: [u8]) {
 pub proof fn reads_accented_run(model: Model, run: [u8]) {
   require model.state is :text, every byte in run { State.text.step(byte).action is :accent }
   claim model.read_all(run)
-    == Model { ..model.write(accents.accented(run)), column: model.column + run.size }.lengthen(
-      run.size
-    )
+    == model.write(accents.accented(run)).pass_ascii(run.size).lengthen(run.size)
 
   if run.size > 0 { reads_accented_run(model.act(run[0]), run[1..]) }
 }

@@ -1,4 +1,5 @@
 // Runs the state table over a catalog that arrives in pieces, and writes the test catalog.
+import ./columns { Awaited }
 import ./counts
 import ./growth
 import ./keywords { Word }
@@ -17,6 +18,7 @@ pub type Translator {
   state: State = :line_start,
   line: Size = 1,
   column: Size = 1,  // The column of the next character.
+  awaited: Awaited = columns.nothing,
   token_column: Int = 1,
   word: Word = keywords.empty,
   reported: ProofOnly<List<model.Report>> = proof_only([]),  // All that was passed to `report`.
@@ -30,6 +32,7 @@ pub spec fn Translator.model(self) -> Model {
     state: @state,
     line: @line,
     column: @column,
+    awaited: @awaited,
     token_column: @token_column,
     word: @word,
   }
@@ -125,6 +128,7 @@ fn Translator.scan<E>(edit self, input: [u8], write: fn([u8]) fails E, report: f
       :keep_margin => {
         @output.put(byte)
         @column = 1
+        @awaited = columns.nothing
       }
       :accent => {
         at += @accent_run(input[at..])
@@ -209,7 +213,8 @@ fn Translator.keep(edit self, byte: u8) {
   claim @model() == (old self).model().keep(byte)
 
   @output.put(byte)
-  counts.add(edit @column, Int(byte is not 0x80..=0xBF))
+  counts.add(edit @column, Int(not @awaited.accepts(byte)))
+  @awaited = @awaited.after(byte)
 }
 
 // Most bytes are in runs that repeat one step. These two loops take a run at once, so that a byte's
@@ -224,7 +229,7 @@ fn Translator.keep_run(edit self, input: [u8]) -> Size {
   proof model.reads_kept_run((old self).model(), input[..taken])
   proof model.reads_in_two((old self).model(), input, taken)
   proof model.reading_keeps_it_sound((old self).model(), input[..taken])
-  counts.add(edit @column, taken)
+  @pass_ascii(taken)
   taken
 }
 
@@ -239,9 +244,14 @@ fn Translator.accent_run(edit self, input: [u8]) -> Size {
   proof model.reads_accented_run((old self).model(), input[..taken])
   proof model.reads_in_two((old self).model(), input, taken)
   proof model.reading_keeps_it_sound((old self).model(), input[..taken])
-  counts.add(edit @column, taken)
+  @pass_ascii(taken)
   counts.add(edit @nesting.innermost.visible_length, taken)
   taken
+}
+
+fn Translator.pass_ascii(edit self, count: Size) {
+  counts.add(edit @column, count)
+  if count > 0 { @awaited = columns.nothing }
 }
 
 fn Translator.begin_token(edit self, byte: u8) {
@@ -294,6 +304,7 @@ fn Translator.end_line(edit self, line_break: u8, report: fn(Report)) {
   @output.put(line_break)
   counts.add(edit @line, 1)
   @column = 1
+  @awaited = columns.nothing
   @token_column = 1
   @word = keywords.empty
 }

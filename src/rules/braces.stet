@@ -1,4 +1,5 @@
 // Proves what holds of any line, however malformed, by pairing its braces without the state table.
+import /src/columns { Awaited }
 import /src/model { Model, Report, translate }
 import /src/syntax { State }
 import ./lines { is_line_break }
@@ -49,7 +50,7 @@ spec fn open_braces(start: [u8]) -> [Int] {
   if last == '}' and open.size > 0 { open[..open.size - 1] } else { open }
 }
 
-spec fn outermost(columns: [Int]) -> [Int] { columns[..min(columns.size, 64)] }
+spec fn outermost(open: [Int]) -> [Int] { open[..min(open.size, 64)] }
 
 spec fn about_braces(reports: [Report]) -> [Report] {
   reports.filter(report => report.problem is :unclosed_brace)
@@ -101,12 +102,25 @@ spec fn is_in_message(state: State) -> Bool {
   state is :before_message or state.place() is :text | :argument
 }
 
+spec fn awaited_by(start: [u8]) -> Awaited {
+  last = start.last() else return columns.nothing
+  awaited_by(start[..start.size - 1]).after(last)
+}
+
+// Only the last three bytes decide what's awaited.
+proof fn awaits_what_continues(start: [u8], byte: u8) {
+  claim awaited_by(start).accepts(byte) == last_byte_continues(start + [byte])
+
+  unfold awaited_by(start) 4
+}
+
 // How the model's state is tied to the start of the line.
 spec fn follows(current: Model, start: [u8]) -> Bool {
   state = current.state
   current.is_sound()
     and current.line == 1
     and current.column == next_column(start)
+    and current.awaited == awaited_by(start)
     and current.nesting.depth == open_braces(start).size
     and current.nesting.columns() == outermost(open_braces(start))
     and about_braces(current.reports) == []
@@ -126,6 +140,7 @@ proof fn read_follows(current: Model, start: [u8], byte: u8) {
   claim follows(current.read(byte), start + [byte])
 
   model.read_keeps_it_sound(current, byte)
+  awaits_what_continues(start, byte)
   read_moves_on(current, byte)
   read_changes_state(current, byte)
   read_pairs_braces(current, byte)
@@ -137,12 +152,12 @@ proof fn read_moves_on(current: Model, byte: u8) {
 
   spec next = current.read(byte)
   claim next.line == current.line and about_braces(next.reports) == about_braces(current.reports)
-  claim next.column
-    == if current.state is :bom_3 and byte == 0xBF {
-      1
-    } else {
-      current.column + Int(byte is not 0x80..=0xBF)
-    }
+  claim if current.state is :bom_3 and byte == 0xBF {
+    next.column == 1 and next.awaited == columns.nothing
+  } else {
+    next.column == current.column + Int(not current.awaited.accepts(byte))
+      and next.awaited == current.awaited.after(byte)
+  }
 
   claim next.state.place() is :malformed
     or (next.reports == current.reports and current.state.place() is not :malformed)
