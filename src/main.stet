@@ -52,6 +52,7 @@ fn translate(file: cli.FileOrDash?, edit reporter: Reporter) -> ProofOnly<model.
   var input = io.reader_or_stdin(file?.path()), translator = Translator.new()
   spec var fed: [u8] = []
   while input.next() is some(piece) {
+    // `feed` and `finish` both need this.
     invariant translator.model().is_sound()
     invariant translator.model() == Model {}.read_all(fed) and fed == input_read()
 

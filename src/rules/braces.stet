@@ -110,8 +110,6 @@ spec fn awaited_by(start: [u8]) -> Awaited {
 // Only the last three bytes decide what's awaited.
 proof fn awaits_what_continues(start: [u8], byte: u8) {
   claim awaited_by(start).accepts(byte) == last_byte_continues(start + [byte])
-
-  unfold awaited_by(start) 4
 }
 
 // How the model's state is tied to the start of the line.

@@ -278,7 +278,6 @@ proof fn reads_branch(from: Model, branch: Branch) {
   reads_branch_end(inside.read_all(source_of(branch.parts)))
   source_of_padded(branch.parts, true)
   reads_around(from, branch.selector.source(), '{', source_of(branch.parts))
-  prove to == inside.read_all(source_of(branch.parts)).read('}')
 }
 
 proof fn reads_branches(from: Model, branches: [Branch]) {
