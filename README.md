@@ -23,7 +23,8 @@ and standard error gets
     demo/photos.messages:6:19: this '{' is never closed
 
 It exits with 0 if all is well, 1 if a line was malformed (the whole catalog is still written), 2
-for a wrong command line or unreadable input, and 3 if the output couldn't be written.
+for a wrong command line or unreadable input, and 3 if the output couldn't be written. If the
+output's reader goes away, as with `| head`, it stops quietly with 141.
 
 ## The catalog
 
@@ -51,19 +52,23 @@ its end for its own visible length:
 A malformed line is reported for its first mistake, and then for each brace that it leaves open. It's
 translated as far as the mistake, and the rest is copied, with no closing bracket.
 
+Each `}` closes the nearest open `{`. So if a `}` is missing inside a plural, the brace that's
+reported is the plural's own, and the selectors that follow may be taken for text and accented.
+
 ## What's checked
 
-**Proved.** For all the input that it reads, however that's cut into pieces, the translator writes
-and reports just what the byte-at-a-time model in src/model.stet does. The rules below are proved of
-that model, in src/rules/. They're stated without the state table, so a slip there can't hide.
+**Proved.** Unless a read or a write fails, the translator writes and reports just what the
+byte-at-a-time model in src/model.stet does, however its input is cut into pieces. The rules below
+are proved of that model, in src/rules/, and are stated without the state table.
 - A well-formed line is never reported. A comment or a blank line is copied, and a message is
   bracketed, accented and still well formed (entries.stet, by the grammar in grammar.stet).
 - Its key, names, selectors and escapes come through byte for byte, and each branch grows by exactly
   the table's amount for its own visible length.
-- Even on a malformed line, the key, the names and the selectors are copied as they are, and so is
-  the rest of the line once a mistake has been reported (braces.stet).
+- On a malformed line, the key is copied as it is, and so is all that follows the first mistake
+  that's found. So are the names and selectors, up to where a brace is missing (braces.stet).
 - Outside comments, each brace that a line leaves open is reported once, at the line and column
-  where it opened, up to the outermost 64. No other brace is called unclosed (braces.stet).
+  where it opened, up to the outermost 64. That's so even if the line isn't UTF-8. No other brace is
+  called unclosed (braces.stet).
 - Whatever a line holds, the lines after it get the output and the reports that they'd get alone,
   apart from their line numbers. Line breaks are kept (lines.stet).
 
@@ -77,7 +82,8 @@ These are proved of the code itself:
 
 **Where the proofs stop.** They follow a record of what the translator passes to its two callbacks,
 for output and for reports. `Output.flush` and `Translator.send` are proved to record what they pass
-on, but it's only tested that no other code calls the callbacks or changes the record.
+on, but it's only tested that no other code calls the callbacks or changes the record. They also
+cover only the bytes that were read, so don't change a catalog while it's being translated.
 
 **Only tested:**
 - Every malformed line is reported, with the right mistake at the right column. Apart from unclosed
