@@ -1,20 +1,35 @@
 // Recognizes keywords in words of any length that arrive a byte at a time.
 import ./rules/grammar
 
-// A word's last eight bytes. Keywords are shorter than that, and no word holds a zero byte, so a
-// word can only equal a keyword if it's all of that keyword.
-pub type Word { last_bytes: u64 }
+// A word's last 16 bytes. Keywords are shorter than that, and no word holds a zero byte, so a word
+// can only equal a keyword if it's all of that keyword.
+pub type Word { earlier_bytes: u64, last_bytes: u64 }
 
-pub const empty = Word { last_bytes: 0 }
-pub const plural = spell("plural")
+pub type Choice = plural | ordinal | select
+
+pub const empty = Word { earlier_bytes: 0, last_bytes: 0 }
 pub const other = spell("other")
+const plural = spell("plural")
+const ordinal = spell("selectordinal")
+const select = spell("select")
 const categories = [other, spell("one"), spell("few"), spell("many"), spell("two"), spell("zero")]
 
 pub fn Word.followed_by(self, byte: u8) -> Word {
-  Word { last_bytes: (@last_bytes <<% 8) | u64(byte) }
+  Word {
+    earlier_bytes: (@earlier_bytes <<% 8) | (@last_bytes >> 56),
+    last_bytes: (@last_bytes <<% 8) | u64(byte),
+  }
+}
+
+pub fn Word.choice(self) -> Choice? {
+  if self == plural { return :plural }
+  if self == ordinal { return :ordinal }
+  if self == select { :select } else { none }
 }
 
 pub fn Word.is_category(self) -> Bool { categories.has(self) }
+
+pub fn Word.is_selector(self, choice: Choice?) -> Bool { choice is some(:select) or @is_category() }
 
 fn spell(text: Str) -> Word {
   var word = empty
@@ -72,5 +87,10 @@ test "only a whole keyword is recognized" {
   expect spell("zero").is_category()
   for text in ["on", "none", "One", "others", "a_long_word_then_other"] {
     expect not spell(text).is_category()
+  }
+
+  expect spell("selectordinal").choice() == :ordinal
+  for text in ["tordinal", "xselectordinal", "Selectordinal", "a_long_word_selectordinal"] {
+    expect spell(text).choice() is none
   }
 }

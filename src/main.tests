@@ -81,6 +81,7 @@ table Stretch  | start: Str             | repeated: Str        | end: Str | is_r
   selector     | `k={n,plural,other{}=` | "1"                  | `{}}`    | false
   branches     | `k={n,plural,`         | `=1{a}other{#}`      | "}"      | false
   plurals      | "k="                   | `{n,plural,other{}}` | ""       | false
+  select_name  | `k={g,select,other{}`  | "a"                  | `{}}`    | false
   messages     | ""                     | "k=a\n"              | ""       | false
   not_keyword  | `k={n,`                | "a"                  | "}"      | true
   malformed    | "="                    | `a\{{}`              | ""       | true

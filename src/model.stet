@@ -3,7 +3,7 @@
 import ./accents
 import ./columns { Awaited }
 import ./growth
-import ./keywords { Word }
+import ./keywords { Choice, Word }
 import ./nesting { max_depth }
 import ./output
 import ./problems { Problem }
@@ -11,12 +11,21 @@ import ./syntax { State, Step }
 
 // These are like the code's Report, Scope and Nesting, but their numbers have no limit.
 pub spec data Report { line: Int, column: Int, problem: Problem }
-pub spec data Scope { column: Int = 0, visible_length: Int = 0, has_other: Bool = false }
+
+pub spec data Scope {
+  column: Int = 0,
+  visible_length: Int = 0,
+  has_other: Bool = false,
+  has_count: Bool = false,
+  choice: Choice? = none,
+}
+
 pub spec data Nesting { depth: Int = 0, innermost: Scope = Scope {}, outer: List<Scope> = [] }
 
 pub spec fn Nesting.open(self, column: Int) -> Nesting {
   if @depth >= max_depth { return Nesting { ..self, depth: @depth + 1 } }
-  Nesting { depth: @depth + 1, innermost: Scope { column }, outer: @outer + [@innermost] }
+  innermost = Scope { column, has_count: @innermost.has_count }
+  Nesting { depth: @depth + 1, innermost, outer: @outer + [@innermost] }
 }
 
 pub spec fn Nesting.close(self) -> Nesting {
@@ -26,6 +35,11 @@ pub spec fn Nesting.close(self) -> Nesting {
     innermost: @outer[@outer.size - 1],
     outer: @outer[..@outer.size - 1],
   }
+}
+
+pub spec fn Nesting.begin_choice(self, choice: Choice) -> Nesting {
+  has_count = @innermost.has_count or choice is not :select
+  Nesting { ..self, innermost: Scope { ..@innermost, choice, has_count } }
 }
 
 // Where each brace that it holds opened, from left to right.
@@ -93,15 +107,16 @@ pub spec fn Model.act(self, byte: u8) -> Model {
     :accent => next.write(accents.lookalike(byte)).pass_ascii(1).lengthen(1)
     :begin_token => next.begin_token(byte)
     :begin_character => next.begin_token(byte).lengthen(1)
-    :number_sign => if @nesting.depth == 0 { next.keep(byte).lengthen(1) } else { next.keep(byte) }
+    :number_sign => next.keep(byte).lengthen(Int(not @nesting.innermost.has_count))
     :begin_word => Model { ..next.begin_token(byte), word: keywords.empty.followed_by(byte) }
     :extend_word => Model { ..next.keep(byte), word: @word.followed_by(byte) }
     :end_kind => next.end_kind()
     :end_category => next.end_category()
+    :begin_number => next.begin_number(byte)
     :open_brace => next.open_brace().keep(byte)
     :close_brace => if @nesting.depth > 0 { next.close().keep(byte) } else { next.keep(byte) }
     :close_branch => next.close_branch().keep(byte)
-    :close_plural => next.close_plural().keep(byte)
+    :close_choice => next.close_choice().keep(byte)
     :begin_message => next.write("[")
     :end_message => if @nesting.depth == 0 {
       next.pad().write("]").end_line(byte)
@@ -143,7 +158,8 @@ pub spec fn Model.begin_token(self, byte: u8) -> Model {
 }
 
 pub spec fn Model.end_kind(self) -> Model {
-  if @word == keywords.plural { self } else { @reject(:expected_plural, @token_column) }
+  choice = @word.choice() else return @reject(:expected_kind, @token_column)
+  Model { ..self, nesting: @nesting.begin_choice(choice) }
 }
 
 pub spec fn Model.end_category(self) -> Model {
@@ -153,7 +169,17 @@ pub spec fn Model.end_category(self) -> Model {
     nesting: Nesting { ..@nesting, innermost: Scope { ..@nesting.innermost, has_other } },
   }
 
-  if @word.is_category() { next } else { next.reject(:expected_selector, @token_column) }
+  if @word.is_selector(@nesting.innermost.choice) { return next }
+  next.reject(:expected_selector, @token_column)
+}
+
+pub spec fn Model.begin_number(self, byte: u8) -> Model {
+  next = @begin_token(byte)
+  if @nesting.innermost.choice is some(:select) {
+    next.reject(:expected_selector, @column)
+  } else {
+    next
+  }
 }
 
 pub spec fn Model.open_brace(self) -> Model {
@@ -168,9 +194,9 @@ pub spec fn Model.close_branch(self) -> Model {
   if @nesting.depth == 0 { @reject(:stray_brace, @column) } else { @pad().close() }
 }
 
-pub spec fn Model.close_plural(self) -> Model {
-  plural = @nesting.innermost
-  if plural.has_other { @close() } else { @reject(:missing_other, plural.column).close() }
+pub spec fn Model.close_choice(self) -> Model {
+  choice = @nesting.innermost
+  if choice.has_other { @close() } else { @reject(:missing_other, choice.column).close() }
 }
 
 pub spec fn Model.pad(self) -> Model {
@@ -191,7 +217,9 @@ pub spec fn Model.end_line(self, line_break: u8) -> Model {
 }
 
 pub spec fn Model.reject(self, problem: Problem, column: Int) -> Model {
-  Model { ..self, reports: @reports + [Report { line: @line, column, problem }], state: :malformed }
+  worded = problems.worded_for(@nesting.innermost.choice, problem)
+  report = Report { line: @line, column, problem: worded }
+  Model { ..self, reports: @reports + [report], state: :malformed }
 }
 
 pub proof fn act_keeps_it_sound(model: Model, byte: u8) {

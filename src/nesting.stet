@@ -1,5 +1,6 @@
 // The fixed stack of the braces that are open on a line.
 import ./counts
+import ./keywords { Choice }
 import ./model
 
 pub const max_depth = 64
@@ -8,7 +9,9 @@ pub const max_depth = 64
 pub data Scope {
   column: Int = 0,           // Where its brace opened.
   visible_length: Size = 0,  // This leaves out the scopes inside it.
-  has_other: Bool = false,   // Whether this is a plural that has had an `other` selector.
+  has_other: Bool = false,   // Whether this is a choice that has had an `other` selector.
+  has_count: Bool = false,   // Whether this is a plural or an ordinal, or is inside one.
+  choice: Choice? = none,    // Which kind of choice this is, if it's one.
 }
 
 // Braces beyond `max_depth` are only counted, so that the ones around them still pair up.
@@ -19,7 +22,13 @@ pub type Nesting {
 }
 
 spec fn Scope.model(self) -> model.Scope {
-  model.Scope { column: @column, visible_length: @visible_length, has_other: @has_other }
+  model.Scope {
+    column: @column,
+    visible_length: @visible_length,
+    has_other: @has_other,
+    has_count: @has_count,
+    choice: @choice,
+  }
 }
 
 // This leaves out the slots that aren't in use, so nothing that's left in them can matter.
@@ -38,7 +47,7 @@ pub fn Nesting.open(edit self, column: Int) {
 
   if @depth < max_depth {
     @outer[@depth] = @innermost
-    @innermost = Scope { column }
+    @innermost = Scope { column, has_count: @innermost.has_count }
   }
 
   counts.add(edit @depth, 1)

@@ -106,16 +106,16 @@ fn Parser.entry(edit self) {
   if not @accept('=') { fail Stop.problem(:expected_equals, @at) }
   @blanks()
   @output.push('[')
-  @branch(0)
+  @branch(0, false)
   @output.push(']')
 }
 
-fn Parser.branch(edit self, depth: Int) fails Stop {
+fn Parser.branch(edit self, depth: Int, has_count: Bool) fails Stop {
   var length = 0
   while @peek() is some(byte) and byte != '}' {
     if byte == '{' {
-      @argument(depth)
-    } else if byte == '#' and depth > 0 {
+      @argument(depth, has_count)
+    } else if byte == '#' and has_count {
       @pass(1)
     } else {
       @character()
@@ -145,7 +145,7 @@ fn Parser.character(edit self) {
   }
 }
 
-fn Parser.argument(edit self, depth: Int) fails Stop {
+fn Parser.argument(edit self, depth: Int, has_count: Bool) fails Stop {
   if depth == 64 { fail Stop.problem(:too_deep, @at) }
   opened_at = @at
   @pass(1)
@@ -157,20 +157,30 @@ fn Parser.argument(edit self, depth: Int) fails Stop {
   @punctuation(',', :expected_name_end)
   @blanks()
   kind = @word()
-  @demand(kind == "plural", :expected_plural, @at - kind.size)
-  @punctuation(',', :expected_comma)
+  @demand(kind is "plural" | "selectordinal" | "select", :expected_kind, @at - kind.size)
+  @punctuation(',', if kind == "plural" { :expected_comma } else { :expected_choice_comma })
   @blanks()
 
   var selectors = List<Text>()
   while not @accept('}') {
-    selectors.push(@selector())
+    selectors.push(if kind == "select" { @select_name() } else { @selector() })
     @punctuation('{', :expected_branch)
-    @branch(depth + 2)
+    @branch(depth + 2, has_count or kind != "select")
     @pass(1)
     @blanks()
   }
 
-  if not selectors.has("other") { fail Stop.problem(:missing_other, opened_at) }
+  if selectors.has("other") { return }
+  fail Stop.problem(
+    if kind == "plural" { :missing_other } else { :missing_choice_other },
+    opened_at,
+  )
+}
+
+fn Parser.select_name(edit self) -> Text {
+  name = @word()
+  @demand(name != "", :expected_select_name, @at)
+  name
 }
 
 fn Parser.selector(edit self) -> Text {

@@ -1,20 +1,32 @@
 // What can be wrong with a line of a catalog.
+import ./keywords { Choice }
 
-pub table Problem   | message: Str {
-  expected_key      | "expected a key"
-  expected_equals   | "expected '=' after the key"
-  not_utf8          | "this isn't valid UTF-8"
-  bad_escape        | `expected one of \{ \} \# \\ \n \t \uXXXX`
-  unclosed_brace    | `this '{' is never closed`
-  stray_brace       | `this '}' closes nothing`
-  too_deep          | "more than 64 braces are open"
-  expected_name     | "expected a placeholder's name"
-  expected_name_end | `expected '}' or ',' after the placeholder's name`
-  expected_plural   | "expected 'plural'"
-  expected_comma    | "expected ',' after 'plural'"
-  expected_selector | "expected zero, one, two, few, many, other or =N"
-  expected_branch   | `expected '{' after the selector`
-  missing_other     | "this plural has no 'other' branch"
+pub table Problem       | message: Str {
+  expected_key          | "expected a key"
+  expected_equals       | "expected '=' after the key"
+  not_utf8              | "this isn't valid UTF-8"
+  bad_escape            | `expected one of \{ \} \# \\ \n \t \uXXXX`
+  unclosed_brace        | `this '{' is never closed`
+  stray_brace           | `this '}' closes nothing`
+  too_deep              | "more than 64 braces are open"
+  expected_name         | "expected a placeholder's name"
+  expected_name_end     | `expected '}' or ',' after the placeholder's name`
+  expected_kind         | "expected plural, select, selectordinal, number, date or time"
+  expected_comma        | "expected ',' after 'plural'"
+  expected_choice_comma | "expected ',' after the choice's kind"
+  expected_selector     | "expected zero, one, two, few, many, other or =N"
+  expected_select_name  | "expected a name as the selector"
+  expected_branch       | `expected '{' after the selector`
+  missing_other         | "this plural has no 'other' branch"
+  missing_choice_other  | "this choice has no 'other' branch"
+}
+
+// The state table treats every choice as a plural. This gives the others their own words.
+pub table worded_for(choice: Choice?, problem: Problem) -> Problem {
+  some(:ordinal) or some(:select) | :expected_comma    => :expected_choice_comma
+  some(:ordinal) or some(:select) | :missing_other     => :missing_choice_other
+  some(:select)                   | :expected_selector => :expected_select_name
+  _                               | _                  => problem
 }
 
 // Lines and columns start at 1, and a column counts characters.

@@ -28,17 +28,17 @@ pub type State =
   | name
   | after_name
   | before_kind
-  | kind  // The word that has to be "plural".
+  | kind  // A word such as "plural".
   | after_kind
   | before_selector
-  | category  // A selector such as "one".
+  | category  // A selector such as "one", or in a select, any name.
   | before_number
   | number  // The digits of a selector such as "=1".
   | after_selector
   | malformed  // The rest of a line that has had a problem.
   | malformed_escape
 
-// An argument is a placeholder, or a plural apart from its branches.
+// An argument is a placeholder, or a choice apart from its branches.
 pub spec type Place = between_lines | before_message | comment | text | argument | malformed
 
 pub spec fn State.place(self) -> Place {
@@ -56,25 +56,26 @@ pub spec fn State.place(self) -> Place {
 
 // What the translator does with a byte. One that it "leaves" is read again in the next state.
 pub type Action =
-  | leave  // Only changes the state.
-  | keep  // Copies it.
-  | keep_margin  // Copies it, as the last byte before column 1.
-  | accent  // Writes its lookalike, as one visible character.
-  | begin_token  // Copies it, and remembers its column.
-  | begin_character  // Begins a token that's one visible character: an escape, or UTF-8.
-  | number_sign  // Copies it. In a branch it stands for the count, and elsewhere it's visible.
-  | begin_word  // Begins a token that should be a keyword.
-  | extend_word  // Copies it, and adds it to the word.
-  | end_kind  // Checks that the word is "plural", and leaves it.
-  | end_category  // Checks that the word is a plural category, and leaves it.
-  | open_brace  // Copies it, and pushes a scope.
-  | close_brace  // Copies it, and pops a scope if there is one.
-  | close_branch  // Pads the branch, and closes its brace.
-  | close_plural  // Checks that there was an `other` branch, and closes the brace.
-  | begin_message  // Writes the opening bracket, and leaves it.
-  | end_message  // Pads the message, writes the closing bracket and ends the line.
-  | end_line  // Copies it, and forgets the line.
-  | reject(Problem)  // Reports a problem at this byte, and leaves it.
+  | leave                  // Only changes the state.
+  | keep                   // Copies it.
+  | keep_margin            // Copies it, as the last byte before column 1.
+  | accent                 // Writes its lookalike, as one visible character.
+  | begin_token            // Copies it, and remembers its column.
+  | begin_character        // Begins a token that's one visible character: an escape, or UTF-8.
+  | number_sign            // Copies it. It's visible unless it stands for a count.
+  | begin_word             // Begins a token that should be a keyword.
+  | extend_word            // Copies it, and adds it to the word.
+  | end_kind               // Checks that the word is a kind, notes which, and leaves it.
+  | end_category           // Checks that the word is one of the choice's selectors, and leaves it.
+  | begin_number           // Checks that the choice isn't a select, and begins a token.
+  | open_brace             // Copies it, and pushes a scope.
+  | close_brace            // Copies it, and pops a scope if there is one.
+  | close_branch           // Pads the branch, and closes its brace.
+  | close_choice           // Checks that there was an `other` branch, and closes the brace.
+  | begin_message          // Writes the opening bracket, and leaves it.
+  | end_message            // Pads the message, writes the closing bracket and ends the line.
+  | end_line               // Copies it, and forgets the line.
+  | reject(Problem)        // Reports a problem at this byte, and leaves it.
   | reject_token(Problem)  // Reports a problem where its token began, and leaves it.
 
 pub spec fn Action.leaves_byte(self) -> Bool {
@@ -182,10 +183,10 @@ table rule(state: State, class: Class, byte: u8) -> Step {
   :name or :after_name          | _      | ','                => keep(:before_kind)
   :name or :after_name          | _      | _                  => reject(:expected_name_end)
 
-  // A plural. Each of its branches is text, and returns to :before_selector.
+  // A choice. Each of its branches is text, and returns to :before_selector.
   :before_kind                  | :blank | _                  => keep(:before_kind)
   :before_kind                  | :name  | _                  => go(:begin_word, :kind)
-  :before_kind                  | _      | _                  => reject(:expected_plural)
+  :before_kind                  | _      | _                  => reject(:expected_kind)
   :kind                         | :name  | _                  => go(:extend_word, :kind)
   :kind                         | _      | _                  => go(:end_kind, :after_kind)
   :after_kind                   | :blank | _                  => keep(:after_kind)
@@ -194,8 +195,8 @@ table rule(state: State, class: Class, byte: u8) -> Step {
 
   :before_selector              | :blank | _                  => keep(:before_selector)
   :before_selector              | :name  | _                  => go(:begin_word, :category)
-  :before_selector              | _      | '='                => go(:begin_token, :before_number)
-  :before_selector              | _      | '}'                => go(:close_plural, :text)
+  :before_selector              | _      | '='                => go(:begin_number, :before_number)
+  :before_selector              | _      | '}'                => go(:close_choice, :text)
   :before_selector              | _      | _                  => reject(:expected_selector)
   :category                     | :name  | _                  => go(:extend_word, :category)
   :category                     | _      | _                  => go(:end_category, :after_selector)

@@ -137,11 +137,11 @@ fn Translator.scan<E>(edit self, input: [u8], write: fn([u8]) fails E, report: f
       :begin_token => @begin_token(byte)
       :begin_character => {
         @begin_token(byte)
-        counts.add(edit @nesting.innermost.visible_length, 1)
+        @lengthen(1)
       }
       :number_sign => {
         @keep(byte)
-        if @nesting.depth == 0 { counts.add(edit @nesting.innermost.visible_length, 1) }
+        if not @nesting.innermost.has_count { @lengthen(1) }
       }
       :begin_word => {
         @begin_token(byte)
@@ -152,13 +152,18 @@ fn Translator.scan<E>(edit self, input: [u8], write: fn([u8]) fails E, report: f
         @word = @word.followed_by(byte)
       }
       :end_kind => {
-        if @word != keywords.plural { @reject(:expected_plural, @token_column, report) }
+        @end_kind(report)
         continue
       }
       :end_category => {
-        if @word == keywords.other { @nesting.innermost.has_other = true }
-        if not @word.is_category() { @reject(:expected_selector, @token_column, report) }
+        @end_category(report)
         continue
+      }
+      :begin_number => {
+        @begin_token(byte)
+        if @nesting.innermost.choice is some(:select) {
+          @reject(:expected_selector, @token_column, report)
+        }
       }
       :open_brace => {
         if @nesting.depth == max_depth and @state is not :malformed {
@@ -176,8 +181,8 @@ fn Translator.scan<E>(edit self, input: [u8], write: fn([u8]) fails E, report: f
         @close_branch(write, report)
         @keep(byte)
       }
-      :close_plural => {
-        @close_plural(report)
+      :close_choice => {
+        @close_choice(report)
         @keep(byte)
       }
       :begin_message => {
@@ -245,7 +250,7 @@ fn Translator.accent_run(edit self, input: [u8]) -> Size {
   proof model.reads_in_two((old self).model(), input, taken)
   proof model.reading_keeps_it_sound((old self).model(), input[..taken])
   @pass_ascii(taken)
-  counts.add(edit @nesting.innermost.visible_length, taken)
+  @lengthen(taken)
   taken
 }
 
@@ -254,12 +259,33 @@ fn Translator.pass_ascii(edit self, count: Size) {
   if count > 0 { @awaited = columns.nothing }
 }
 
+fn Translator.lengthen(edit self, count: Size) {
+  counts.add(edit @nesting.innermost.visible_length, count)
+}
+
 fn Translator.begin_token(edit self, byte: u8) {
   proved require @output.room() > 0
   claim @model() == (old self).model().begin_token(byte)
 
   @token_column = @column
   @keep(byte)
+}
+
+fn Translator.end_kind(edit self, report: fn(Report)) {
+  claim @model() == (old self).model().end_kind()
+
+  choice = @word.choice() else return @reject(:expected_kind, @token_column, report)
+  @nesting.innermost.choice = choice
+  if choice is not :select { @nesting.innermost.has_count = true }
+}
+
+fn Translator.end_category(edit self, report: fn(Report)) {
+  claim @model() == (old self).model().end_category()
+
+  if @word == keywords.other { @nesting.innermost.has_other = true }
+  if not @word.is_selector(@nesting.innermost.choice) {
+    @reject(:expected_selector, @token_column, report)
+  }
 }
 
 fn Translator.close_branch<E>(edit self, write: fn([u8]) fails E, report: fn(Report)) {
@@ -271,12 +297,12 @@ fn Translator.close_branch<E>(edit self, write: fn([u8]) fails E, report: fn(Rep
   @nesting.close()
 }
 
-fn Translator.close_plural(edit self, report: fn(Report)) {
+fn Translator.close_choice(edit self, report: fn(Report)) {
   proved require @nesting.depth > 0
-  claim @model() == (old self).model().close_plural()
+  claim @model() == (old self).model().close_choice()
 
-  plural = @nesting.innermost
-  if not plural.has_other { @reject(:missing_other, plural.column, report) }
+  choice = @nesting.innermost
+  if not choice.has_other { @reject(:missing_other, choice.column, report) }
   @nesting.close()
 }
 
@@ -311,7 +337,7 @@ fn Translator.end_line(edit self, line_break: u8, report: fn(Report)) {
 
 // The rest of the line is then copied as it is.
 fn Translator.reject(edit self, problem: Problem, column: Int, report: fn(Report)) {
-  @send(problem, column, report)
+  @send(problems.worded_for(@nesting.innermost.choice, problem), column, report)
   @state = :malformed
 }
 

@@ -89,7 +89,14 @@ test reported {
   `k=é {name`                            => "1:5 unclosed_brace"
   `k=Hi {name and {other}`               => "1:12 expected_name_end, 1:6 unclosed_brace"
   `k=}} \{ {\} \\{`                      => "1:3 stray_brace, 1:9 unclosed_brace, 1:15 unclosed_brace"
-  `k={n, select, other {}}`              => "1:7 expected_plural"
+  `k={n, xselectordinal, other {}}`      => "1:7 expected_kind"
+  `k={n, }`                              => "1:7 expected_kind"
+  `k={g, select}`                        => "1:13 expected_choice_comma"
+  `k={g, select, male {}}`               => "1:3 missing_choice_other"
+  `k={g, select, a {} =1 {}}`            => "1:20 expected_select_name"
+  `k={g, select, {}}`                    => "1:15 expected_select_name"
+  `k={n, selectordinal, male {}}`        => "1:22 expected_selector"
+  `k={n, selectordinal, =1 {}}`          => "1:3 missing_choice_other"
   `k={n, plural}`                        => "1:13 expected_comma"
   `k={n, plural, another {}}`            => "1:15 expected_selector"
   `k={n, plural, =1.5 {}}`               => "1:15 expected_selector"
@@ -119,6 +126,18 @@ test "a number sign is only visible outside a plural" {
   expect translated(`k=#{n,plural,other{#\#}}#`) == `k=[#{n,plural,other{#\#~}}#~~]`
 }
 
+test "selects and ordinals are translated like plurals" {
+  expect translated(`gift = {g, select, female {She} non-binary {} other {They}} won`)
+    == `gift = [{g, select, female {Šĥé~~~} non-binary {} other {Ţĥéý~~~~}} ŵöñ~~~~]`
+  expect translated(`visit = {n, selectordinal, one {#st} other {#th}}`)
+    == `visit = [{n, selectordinal, one {#šţ~~} other {#ţĥ~~}}]`
+}
+
+test "a number sign in a select is the count of any plural around it" {
+  expect translated(`a = {g, select, other {#1 {n, plural, other {# {h, select, other {#x}}}} #}}`)
+    == `a = [{g, select, other {#1 {n, plural, other {# {h, select, other {#ẋ~}}~}} #~~~~~}}]`
+}
+
 fn nested(plurals: Size, inside: Str) -> Text {
   "k=" + `{n,plural,other{`.repeat(plurals) + inside + `}}`.repeat(plurals)
 }
@@ -137,6 +156,7 @@ test "braces beyond the stack still pair up, and the next message is whole" {
 
 const sample: Text = "\u{FEFF} # \{é\r\n"
   + `a.b = H#é€😀\n\u00aF{ x }{n , plural , =10 {# a} one{{m,plural,other{b}}}other {} }`
+  + `{g,select,f-1{#{n,selectordinal,other{{h,select,other{#}}}=2{}}}other{}}`
   + "\u{800}\u{D7FF}\u{40000}\u{10FFFF}\r}\\\{\nz=z"
 
 // So changing each of its bytes tries every cell of the table.
@@ -209,7 +229,8 @@ table Fragment | text: Str {
   placeholder  | `{name}`
 }
 
-type Part = fragment(Fragment) | plural(one: List<Part>, other: List<Part>)
+type Kind = plural | selectordinal | select
+type Part = fragment(Fragment) | choice(Kind, one: List<Part>, other: List<Part>)
 type PieceSize = Int where 1 <= it <= 100
 
 fn message(parts: [Part]) -> Text {
@@ -217,8 +238,8 @@ fn message(parts: [Part]) -> Text {
   for part in parts {
     match part {
       :fragment(fragment) => text.add(fragment.text)
-      :plural(one, other) =>
-        text.add("\{n, plural, one \{{message(one)}} other \{{message(other)}}}")
+      :choice(kind, one, other) =>
+        text.add("\{n, {kind.name}, one \{{message(one)}} other \{{message(other)}}}")
     }
   }
 
