@@ -9,6 +9,7 @@ pub type Choice = plural | ordinal | select
 
 pub const empty = Word { earlier_bytes: 0, last_bytes: 0 }
 pub const other = spell("other")
+pub const offset = spell("offset")
 const plural = spell("plural")
 const ordinal = spell("selectordinal")
 const select = spell("select")

@@ -71,22 +71,23 @@ test "problems that were found are still reported if the output is lost" with sc
 }
 
 // Each of these makes one part of a catalog long, by repeating it.
-table Stretch  | start: Str             | repeated: Str        | end: Str | is_reported: Bool {
-  key          | "k"                    | "a"                  | "="      | false
-  blanks       | "k="                   | " "                  | "a"      | false
-  comment      | "#"                    | `é{`                 | ""       | false
-  text         | "k="                   | `a€\n`               | ""       | false
-  name         | `k={`                  | "a"                  | "}"      | false
-  placeholders | "k="                   | `{a}`                | ""       | false
-  selector     | `k={n,plural,other{}=` | "1"                  | `{}}`    | false
-  branches     | `k={n,plural,`         | `=1{a}other{#}`      | "}"      | false
-  plurals      | "k="                   | `{n,plural,other{}}` | ""       | false
-  select_name  | `k={g,select,other{}`  | "a"                  | `{}}`    | false
-  messages     | ""                     | "k=a\n"              | ""       | false
-  not_keyword  | `k={n,`                | "a"                  | "}"      | true
-  malformed    | "="                    | `a\{{}`              | ""       | true
-  open_braces  | "k="                   | `{`                  | ""       | true
-  reports      | ""                     | "k=\{a\n"            | ""       | true
+table Stretch  | start: Str             | repeated: Str        | end: Str    | is_reported: Bool {
+  key          | "k"                    | "a"                  | "="         | false
+  blanks       | "k="                   | " "                  | "a"         | false
+  comment      | "#"                    | `é{`                 | ""          | false
+  text         | "k="                   | `a€\n`               | ""          | false
+  name         | `k={`                  | "a"                  | "}"         | false
+  placeholders | "k="                   | `{a}`                | ""          | false
+  selector     | `k={n,plural,other{}=` | "1"                  | `{}}`       | false
+  branches     | `k={n,plural,`         | `=1{a}other{#}`      | "}"         | false
+  plurals      | "k="                   | `{n,plural,other{}}` | ""          | false
+  select_name  | `k={g,select,other{}`  | "a"                  | `{}}`       | false
+  offset       | `k={n,plural,offset:`  | "1"                  | ` other{}}` | false
+  messages     | ""                     | "k=a\n"              | ""          | false
+  not_keyword  | `k={n,`                | "a"                  | "}"         | true
+  malformed    | "="                    | `a\{{}`              | ""          | true
+  open_braces  | "k="                   | `{`                  | ""          | true
+  reports      | ""                     | "k=\{a\n"            | ""          | true
 }
 
 // Standard input that's made up as it's read, so that it takes no memory.

@@ -59,6 +59,7 @@ pub spec data Model {
   awaited: Awaited = columns.nothing,
   token_column: Int = 1,
   word: Word = keywords.empty,
+  allows_offset: Bool = false,
 }
 
 // What's true between any two steps.
@@ -112,6 +113,7 @@ pub spec fn Model.act(self, byte: u8) -> Model {
     :extend_word => Model { ..next.keep(byte), word: @word.followed_by(byte) }
     :end_kind => next.end_kind()
     :end_category => next.end_category()
+    :begin_offset => next.begin_offset().keep(byte)
     :begin_number => next.begin_number(byte)
     :open_brace => next.open_brace().keep(byte)
     :close_brace => if @nesting.depth > 0 { next.close().keep(byte) } else { next.keep(byte) }
@@ -159,7 +161,7 @@ pub spec fn Model.begin_token(self, byte: u8) -> Model {
 
 pub spec fn Model.end_kind(self) -> Model {
   choice = @word.choice() else return @reject(:expected_kind, @token_column)
-  Model { ..self, nesting: @nesting.begin_choice(choice) }
+  Model { ..self, nesting: @nesting.begin_choice(choice), allows_offset: choice is not :select }
 }
 
 pub spec fn Model.end_category(self) -> Model {
@@ -171,6 +173,16 @@ pub spec fn Model.end_category(self) -> Model {
 
   if @word.is_selector(@nesting.innermost.choice) { return next }
   next.reject(:expected_selector, @token_column)
+}
+
+pub spec fn Model.begin_offset(self) -> Model {
+  if @word == keywords.offset and @allows_offset {
+    Model { ..self, allows_offset: false }
+  } else if @word != keywords.offset and @word.is_selector(@nesting.innermost.choice) {
+    @reject(:expected_branch, @column)
+  } else {
+    @reject(:expected_selector, @token_column)
+  }
 }
 
 pub spec fn Model.begin_number(self, byte: u8) -> Model {
@@ -185,7 +197,7 @@ pub spec fn Model.begin_number(self, byte: u8) -> Model {
 pub spec fn Model.open_brace(self) -> Model {
   is_too_deep = @nesting.depth == max_depth and @state is not :malformed
   next = if is_too_deep { @reject(:too_deep, @column) } else { self }
-  Model { ..next, nesting: @nesting.open(@column) }
+  Model { ..next, nesting: @nesting.open(@column), allows_offset: false }
 }
 
 pub spec fn Model.close(self) -> Model { Model { ..self, nesting: @nesting.close() } }

@@ -69,6 +69,7 @@ type Stop = problem(Problem, Int) | ended_in_braces
 type Parser { line: List<u8>, at: Int = 0, output: List<u8> = [] }
 
 fn Parser.peek(self) -> u8? { @line.get(@at) }
+fn Parser.is_at(self, text: Str) -> Bool { @line[@at..].starts_with(text) }
 
 fn Parser.pass(edit self, count: Int) {
   @output.extend(@line[@at..@at + count])
@@ -160,6 +161,7 @@ fn Parser.argument(edit self, depth: Int, has_count: Bool) fails Stop {
   @demand(kind is "plural" | "selectordinal" | "select", :expected_kind, @at - kind.size)
   @punctuation(',', if kind == "plural" { :expected_comma } else { :expected_choice_comma })
   @blanks()
+  if kind != "select" and @is_at("offset:") { @offset() }
 
   var selectors = List<Text>()
   while not @accept('}') {
@@ -177,7 +179,17 @@ fn Parser.argument(edit self, depth: Int, has_count: Bool) fails Stop {
   )
 }
 
+fn Parser.offset(edit self) {
+  start = @at
+  @pass("offset:".size)
+  digits_at = @at
+  while @peek() is some('0'..='9') { @pass(1) }
+  @demand(@at > digits_at and @peek() is some(' ' | '\t'), :bad_offset, start)
+  @blanks()
+}
+
 fn Parser.select_name(edit self) -> Text {
+  @demand(not @is_at("offset:"), :expected_select_name, @at)
   name = @word()
   @demand(name != "", :expected_select_name, @at)
   name

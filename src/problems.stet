@@ -14,6 +14,7 @@ pub table Problem       | message: Str {
   expected_kind         | "expected plural, select, selectordinal, number, date or time"
   expected_comma        | "expected ',' after 'plural'"
   expected_choice_comma | "expected ',' after the choice's kind"
+  bad_offset            | "expected digits and a blank after 'offset:'"
   expected_selector     | "expected zero, one, two, few, many, other or =N"
   expected_select_name  | "expected a name as the selector"
   expected_branch       | `expected '{' after the selector`

@@ -31,7 +31,9 @@ pub type State =
   | kind  // A word such as "plural".
   | after_kind
   | before_selector
-  | category  // A selector such as "one", or in a select, any name.
+  | category       // A selector such as "one", or in a select, any name.
+  | before_offset  // After "offset:".
+  | offset
   | before_number
   | number  // The digits of a selector such as "=1".
   | after_selector
@@ -50,32 +52,34 @@ pub spec fn State.place(self) -> Place {
     :tail_3 | :tail_2 | :tail_1 | :after_e0 | :after_ed | :after_f0 | :after_f4 => :text
     :before_name | :name | :after_name | :before_kind | :kind | :after_kind => :argument
     :before_selector | :category | :before_number | :number | :after_selector => :argument
+    :before_offset | :offset => :argument
     :malformed | :malformed_escape => :malformed
   }
 }
 
 // What the translator does with a byte. One that it "leaves" is read again in the next state.
 pub type Action =
-  | leave                  // Only changes the state.
-  | keep                   // Copies it.
-  | keep_margin            // Copies it, as the last byte before column 1.
-  | accent                 // Writes its lookalike, as one visible character.
-  | begin_token            // Copies it, and remembers its column.
-  | begin_character        // Begins a token that's one visible character: an escape, or UTF-8.
-  | number_sign            // Copies it. It's visible unless it stands for a count.
-  | begin_word             // Begins a token that should be a keyword.
-  | extend_word            // Copies it, and adds it to the word.
-  | end_kind               // Checks that the word is a kind, notes which, and leaves it.
-  | end_category           // Checks that the word is one of the choice's selectors, and leaves it.
-  | begin_number           // Checks that the choice isn't a select, and begins a token.
-  | open_brace             // Copies it, and pushes a scope.
-  | close_brace            // Copies it, and pops a scope if there is one.
-  | close_branch           // Pads the branch, and closes its brace.
-  | close_choice           // Checks that there was an `other` branch, and closes the brace.
-  | begin_message          // Writes the opening bracket, and leaves it.
-  | end_message            // Pads the message, writes the closing bracket and ends the line.
-  | end_line               // Copies it, and forgets the line.
-  | reject(Problem)        // Reports a problem at this byte, and leaves it.
+  | leave  // Only changes the state.
+  | keep  // Copies it.
+  | keep_margin  // Copies it, as the last byte before column 1.
+  | accent  // Writes its lookalike, as one visible character.
+  | begin_token  // Copies it, and remembers its column.
+  | begin_character  // Begins a token that's one visible character: an escape, or UTF-8.
+  | number_sign  // Copies it. It's visible unless it stands for a count.
+  | begin_word  // Begins a token that should be a keyword.
+  | extend_word  // Copies it, and adds it to the word.
+  | end_kind  // Checks that the word is a kind, notes which, and leaves it.
+  | end_category  // Checks that the word is one of the choice's selectors, and leaves it.
+  | begin_offset  // Checks that the word is "offset" and that one may come here, and copies it.
+  | begin_number  // Checks that the choice isn't a select, and begins a token.
+  | open_brace  // Copies it, and pushes a scope.
+  | close_brace  // Copies it, and pops a scope if there is one.
+  | close_branch  // Pads the branch, and closes its brace.
+  | close_choice  // Checks that there was an `other` branch, and closes the brace.
+  | begin_message  // Writes the opening bracket, and leaves it.
+  | end_message  // Pads the message, writes the closing bracket and ends the line.
+  | end_line  // Copies it, and forgets the line.
+  | reject(Problem)  // Reports a problem at this byte, and leaves it.
   | reject_token(Problem)  // Reports a problem where its token began, and leaves it.
 
 pub spec fn Action.leaves_byte(self) -> Bool {
@@ -199,6 +203,7 @@ table rule(state: State, class: Class, byte: u8) -> Step {
   :before_selector              | _      | '}'                => go(:close_choice, :text)
   :before_selector              | _      | _                  => reject(:expected_selector)
   :category                     | :name  | _                  => go(:extend_word, :category)
+  :category                     | _      | ':'                => go(:begin_offset, :before_offset)
   :category                     | _      | _                  => go(:end_category, :after_selector)
   :before_number or :number     | _      | '0'..='9'          => keep(:number)
   :before_number                | _      | _                  => reject_token(:expected_selector)
@@ -206,6 +211,10 @@ table rule(state: State, class: Class, byte: u8) -> Step {
   :number or :after_selector    | :blank | _                  => keep(:after_selector)
   :number or :after_selector    | _      | '{'                => go(:open_brace, :text)
   :number or :after_selector    | _      | _                  => reject(:expected_branch)
+
+  :before_offset or :offset     | _      | '0'..='9'          => keep(:offset)
+  :offset                       | :blank | _                  => keep(:before_selector)
+  :before_offset or :offset     | _      | _                  => reject_token(:bad_offset)
 
   // Braces are still paired after a problem, since a missing one is often its cause.
   :malformed                    | _      | '{'                => go(:open_brace, :malformed)

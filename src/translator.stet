@@ -21,6 +21,8 @@ pub type Translator {
   awaited: Awaited = columns.nothing,
   token_column: Int = 1,
   word: Word = keywords.empty,
+  // Whether "offset:" may come next.
+  allows_offset: Bool = false,
   reported: ProofOnly<List<model.Report>> = proof_only([]),  // All that was passed to `report`.
 }
 
@@ -35,6 +37,7 @@ pub spec fn Translator.model(self) -> Model {
     awaited: @awaited,
     token_column: @token_column,
     word: @word,
+    allows_offset: @allows_offset,
   }
 }
 
@@ -159,6 +162,10 @@ fn Translator.scan<E>(edit self, input: [u8], write: fn([u8]) fails E, report: f
         @end_category(report)
         continue
       }
+      :begin_offset => {
+        @begin_offset(report)
+        @keep(byte)
+      }
       :begin_number => {
         @begin_token(byte)
         if @nesting.innermost.choice is some(:select) {
@@ -171,6 +178,7 @@ fn Translator.scan<E>(edit self, input: [u8], write: fn([u8]) fails E, report: f
         }
 
         @nesting.open(@column)
+        @allows_offset = false
         @keep(byte)
       }
       :close_brace => {
@@ -277,6 +285,7 @@ fn Translator.end_kind(edit self, report: fn(Report)) {
   choice = @word.choice() else return @reject(:expected_kind, @token_column, report)
   @nesting.innermost.choice = choice
   if choice is not :select { @nesting.innermost.has_count = true }
+  @allows_offset = choice is not :select
 }
 
 fn Translator.end_category(edit self, report: fn(Report)) {
@@ -284,6 +293,18 @@ fn Translator.end_category(edit self, report: fn(Report)) {
 
   if @word == keywords.other { @nesting.innermost.has_other = true }
   if not @word.is_selector(@nesting.innermost.choice) {
+    @reject(:expected_selector, @token_column, report)
+  }
+}
+
+fn Translator.begin_offset(edit self, report: fn(Report)) {
+  claim @model() == (old self).model().begin_offset()
+
+  if @word == keywords.offset and @allows_offset {
+    @allows_offset = false
+  } else if @word != keywords.offset and @word.is_selector(@nesting.innermost.choice) {
+    @reject(:expected_branch, @column, report)
+  } else {
     @reject(:expected_selector, @token_column, report)
   }
 }
@@ -333,6 +354,7 @@ fn Translator.end_line(edit self, line_break: u8, report: fn(Report)) {
   @awaited = columns.nothing
   @token_column = 1
   @word = keywords.empty
+  @allows_offset = false
 }
 
 // The rest of the line is then copied as it is.

@@ -138,6 +138,23 @@ test "a number sign in a select is the count of any plural around it" {
     == `a = [{g, select, other {#1 {n, plural, other {# {h, select, other {#ẋ~}}~}} #~~~~~}}]`
 }
 
+test "a plural or an ordinal may have one offset, before its first selector" {
+  expect translated(`likes = {n, plural, offset:1 =1 {You} other {You and # more}}`)
+    == `likes = [{n, plural, offset:1 =1 {Ýöû~~~} other {Ýöû åñď # ṁöŕé~~~~~~~ ~~~}}]`
+  expect reported("k=\{n,selectordinal,offset:007\tother\{}}") == ""
+  expect reported(`k={n,plural,offset:1 other{{m,plural,offset:2 other{}}}}`) == ""
+  expect reported(`k={n,plural,offset:1 offset:2 other{}}`) == "1:22 expected_selector"
+  expect reported(`k={n,plural,=1{}offset:1 other{}}`) == "1:17 expected_selector"
+  expect reported(`k={g,select,offset:1 other{}}`) == "1:13 expected_select_name"
+  expect reported(`k={g,select,offset{}other{}}`) == ""
+  expect reported(`k={n,plural,other:{}}`) == "1:18 expected_branch"
+}
+
+test "a bad offset is reported where it starts" {
+  offset = each("offset: ", "offset: 1 ", "offset:-1 ", "offset:1.5 ", "offset:1")
+  expect reported("k=\{n,plural,{offset}other\{}}") == "1:13 bad_offset"
+}
+
 fn nested(plurals: Size, inside: Str) -> Text {
   "k=" + `{n,plural,other{`.repeat(plurals) + inside + `}}`.repeat(plurals)
 }
@@ -156,7 +173,7 @@ test "braces beyond the stack still pair up, and the next message is whole" {
 
 const sample: Text = "\u{FEFF} # \{é\r\n"
   + `a.b = H#é€😀\n\u00aF{ x }{n , plural , =10 {# a} one{{m,plural,other{b}}}other {} }`
-  + `{g,select,f-1{#{n,selectordinal,other{{h,select,other{#}}}=2{}}}other{}}`
+  + `{g,select,f-1{#{n,selectordinal,offset:10 other{{h,select,other{#}}}=2{}}}other{}}`
   + "\u{800}\u{D7FF}\u{40000}\u{10FFFF}\r}\\\{\nz=z"
 
 // So changing each of its bytes tries every cell of the table.
