@@ -13,6 +13,7 @@ pub const offset = spell("offset")
 const plural = spell("plural")
 const ordinal = spell("selectordinal")
 const select = spell("select")
+const formats = [spell("number"), spell("date"), spell("time")]
 const categories = [other, spell("one"), spell("few"), spell("many"), spell("two"), spell("zero")]
 
 pub fn Word.followed_by(self, byte: u8) -> Word {
@@ -28,6 +29,7 @@ pub fn Word.choice(self) -> Choice? {
   if self == select { :select } else { none }
 }
 
+pub fn Word.is_format(self) -> Bool { formats.has(self) }
 pub fn Word.is_category(self) -> Bool { categories.has(self) }
 
 pub fn Word.is_selector(self, choice: Choice?) -> Bool { choice is some(:select) or @is_category() }

@@ -33,6 +33,40 @@ test "malformed lines are reported, and the whole catalog is still written" with
   })
 }
 
+fn lines(texts: [Str]) -> Text { texts.join("\n") + "\n" }
+
+test "mistakes in choices and styles are reported" with scenarios {
+  input = lines([
+    `a = Hi {n, xselectordinal, other {x}}`,
+    `b = {g, select, male {He}} won`,
+    `c = {g, select, =1 {a} other {b}}`,
+    `d = {n, plural, one {a} offset:1 other {b}}`,
+    `e = {d, date, {y}} ago`,
+    `due = Due {d, date, MMM d`,
+    `ok = OK #`,
+  ])
+  stdout = lines([
+    `a = [Ĥî {n, xselectordinal, other {x}}`,
+    `b = [{g, select, male {Ĥé~~}} won`,
+    `c = [{g, select, =1 {a} other {b}}`,
+    `d = [{n, plural, one {å~} offset:1 other {b}}`,
+    `e = [{d, date, {y}} ago`,
+    `due = [Ðûé {d, date, MMM d`,
+    `ok = [ÖĶ #~~~~]`,
+  ])
+  stderr = lines([
+    `-:1:12: expected plural, select, selectordinal, number, date or time`,
+    `-:2:5: this choice has no 'other' branch`,
+    `-:3:17: expected a name as the selector`,
+    `-:4:25: expected zero, one, two, few, many, other or =N`,
+    `-:5:15: a style can't hold '{' or '\'`,
+    `-:6:11: this '{' is never closed`,
+  ])
+  with_tool(() => {
+    expect run_command("", input: input) == CommandResult { exit_code: 1, stdout, stderr }
+  })
+}
+
 test "a missing file or a wrong command line exits with 2" with scenarios {
   with_tool(() => {
     expect run_command("x")
@@ -82,6 +116,8 @@ table Stretch  | start: Str             | repeated: Str        | end: Str    | i
   branches     | `k={n,plural,`         | `=1{a}other{#}`      | "}"         | false
   plurals      | "k="                   | `{n,plural,other{}}` | ""          | false
   select_name  | `k={g,select,other{}`  | "a"                  | `{}}`       | false
+  style        | `k={d,date,`           | "y€"                 | "}"         | false
+  open_style   | `k={d,date,`           | "y€"                 | ""          | true
   offset       | `k={n,plural,offset:`  | "1"                  | ` other{}}` | false
   messages     | ""                     | "k=a\n"              | ""          | false
   not_keyword  | `k={n,`                | "a"                  | "}"         | true

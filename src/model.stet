@@ -54,6 +54,7 @@ pub spec data Model {
   reports: List<Report> = [],
   nesting: Nesting = Nesting {},
   state: State = :line_start,
+  around_character: State = :text,
   line: Int = 1,
   column: Int = 1,
   awaited: Awaited = columns.nothing,
@@ -66,12 +67,14 @@ pub spec data Model {
 pub spec fn Model.is_sound(self) -> Bool {
   depth = @nesting.depth
   if depth < 0 or @nesting.outer.size != min(depth, max_depth) { return false }
+  if @around_character is not :text | :style { return false }
   match @state.place() {
     // Between lines, nothing but the line's number is left from the line before.
     :between_lines => self
       == Model { catalog: @catalog, reports: @reports, state: @state, line: @line }
     :before_message | :comment => @nesting == Nesting {}
     :text => depth % 2 == 0 and depth <= max_depth
+    :character => depth % 2 == Int(@around_character is :style) and depth <= max_depth
     :argument => depth % 2 == 1 and depth <= max_depth
     :malformed => true
   }
@@ -107,7 +110,8 @@ pub spec fn Model.act(self, byte: u8) -> Model {
     :keep_margin => Model { ..next.write([byte]), column: 1, awaited: columns.nothing }
     :accent => next.write(accents.lookalike(byte)).pass_ascii(1).lengthen(1)
     :begin_token => next.begin_token(byte)
-    :begin_character => next.begin_token(byte).lengthen(1)
+    :begin_character => next.begin_character(byte, @state)
+    :end_character => Model { ..@keep(byte), state: @around_character }
     :number_sign => next.keep(byte).lengthen(Int(not @nesting.innermost.has_count))
     :begin_word => Model { ..next.begin_token(byte), word: keywords.empty.followed_by(byte) }
     :extend_word => Model { ..next.keep(byte), word: @word.followed_by(byte) }
@@ -159,7 +163,12 @@ pub spec fn Model.begin_token(self, byte: u8) -> Model {
   Model { ..@keep(byte), token_column: @column }
 }
 
+pub spec fn Model.begin_character(self, byte: u8, from: State) -> Model {
+  Model { ..@begin_token(byte).lengthen(Int(from is :text)), around_character: from }
+}
+
 pub spec fn Model.end_kind(self) -> Model {
+  if @word.is_format() { return Model { ..self, state: :after_format } }
   choice = @word.choice() else return @reject(:expected_kind, @token_column)
   Model { ..self, nesting: @nesting.begin_choice(choice), allows_offset: choice is not :select }
 }

@@ -118,6 +118,10 @@ fn Parser.branch(edit self, depth: Int, has_count: Bool) fails Stop {
       @argument(depth, has_count)
     } else if byte == '#' and has_count {
       @pass(1)
+    } else if letters.bytes.find(byte) is some(index) {
+      @output.extend("{lookalikes[index]}")
+      @at += 1
+      length += 1
     } else {
       @character()
       length += 1
@@ -131,10 +135,7 @@ fn Parser.branch(edit self, depth: Int, has_count: Bool) fails Stop {
 
 fn Parser.character(edit self) {
   next = copy @line[@at..].first_items(6)
-  if letters.bytes.find(next[0]) is some(index) {
-    @output.extend("{lookalikes[index]}")
-    @at += 1
-  } else if next is ['\\', '{' | '}' | '#' | '\\' | 'n' | 't', ..] {
+  if next is ['\\', '{' | '}' | '#' | '\\' | 'n' | 't', ..] {
     @pass(2)
   } else if next is ['\\', 'u', _, _, _, _] and next[2..].parse_digits(16) is not none {
     @pass(6)
@@ -158,6 +159,7 @@ fn Parser.argument(edit self, depth: Int, has_count: Bool) fails Stop {
   @punctuation(',', :expected_name_end)
   @blanks()
   kind = @word()
+  if kind is "number" | "date" | "time" { return @format() }
   @demand(kind is "plural" | "selectordinal" | "select", :expected_kind, @at - kind.size)
   @punctuation(',', if kind == "plural" { :expected_comma } else { :expected_choice_comma })
   @blanks()
@@ -177,6 +179,16 @@ fn Parser.argument(edit self, depth: Int, has_count: Bool) fails Stop {
     if kind == "plural" { :missing_other } else { :missing_choice_other },
     opened_at,
   )
+}
+
+fn Parser.format(edit self) {
+  @blanks()
+  if @accept('}') { return }
+  @punctuation(',', :expected_format_end)
+  while not @accept('}') {
+    @demand(@peek() is not none | some('{' | '\\'), :bad_style, @at)
+    @character()
+  }
 }
 
 fn Parser.offset(edit self) {

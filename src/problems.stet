@@ -12,6 +12,8 @@ pub table Problem       | message: Str {
   expected_name         | "expected a placeholder's name"
   expected_name_end     | `expected '}' or ',' after the placeholder's name`
   expected_kind         | "expected plural, select, selectordinal, number, date or time"
+  expected_format_end   | `expected '}' or ',' after the placeholder's kind`
+  bad_style             | `a style can't hold '{' or '\'`
   expected_comma        | "expected ',' after 'plural'"
   expected_choice_comma | "expected ',' after the choice's kind"
   bad_offset            | "expected digits and a blank after 'offset:'"

@@ -30,6 +30,8 @@ pub type State =
   | before_kind
   | kind  // A word such as "plural".
   | after_kind
+  | after_format  // After a kind that isn't a choice, such as "date".
+  | style
   | before_selector
   | category       // A selector such as "one", or in a select, any name.
   | before_offset  // After "offset:".
@@ -40,19 +42,28 @@ pub type State =
   | malformed  // The rest of a line that has had a problem.
   | malformed_escape
 
-// An argument is a placeholder, or a choice apart from its branches.
-pub spec type Place = between_lines | before_message | comment | text | argument | malformed
+// An argument is a placeholder, or a choice apart from its branches. A character is the rest of an
+// escape or of UTF-8, wherever it began.
+pub spec type Place =
+  | between_lines
+  | before_message
+  | comment
+  | text
+  | character
+  | argument
+  | malformed
 
 pub spec fn State.place(self) -> Place {
   match self {
     :line_start | :after_cr => :between_lines
     :bom_2 | :bom_3 | :indent | :key | :after_key | :before_message => :before_message
     :comment => :comment
-    :text | :escape | :hex_4 | :hex_3 | :hex_2 | :hex_1 => :text
-    :tail_3 | :tail_2 | :tail_1 | :after_e0 | :after_ed | :after_f0 | :after_f4 => :text
+    :text => :text
+    :escape | :hex_4 | :hex_3 | :hex_2 | :hex_1 => :character
+    :tail_3 | :tail_2 | :tail_1 | :after_e0 | :after_ed | :after_f0 | :after_f4 => :character
     :before_name | :name | :after_name | :before_kind | :kind | :after_kind => :argument
     :before_selector | :category | :before_number | :number | :after_selector => :argument
-    :before_offset | :offset => :argument
+    :before_offset | :offset | :after_format | :style => :argument
     :malformed | :malformed_escape => :malformed
   }
 }
@@ -64,7 +75,8 @@ pub type Action =
   | keep_margin  // Copies it, as the last byte before column 1.
   | accent  // Writes its lookalike, as one visible character.
   | begin_token  // Copies it, and remembers its column.
-  | begin_character  // Begins a token that's one visible character: an escape, or UTF-8.
+  | begin_character  // Begins an escape or UTF-8, as a token. In text it's one visible character.
+  | end_character  // Copies it, and returns to the state where the character began.
   | number_sign  // Copies it. It's visible unless it stands for a count.
   | begin_word  // Begins a token that should be a keyword.
   | extend_word  // Copies it, and adds it to the word.
@@ -95,6 +107,7 @@ pub spec fn State.most_leaves(self) -> Int {
   }
 }
 
+// An action overrides `next` if it returns to an earlier state, or if a check tells it to.
 pub data Step { action: Action, next: State }
 
 fn go(action: Action, next: State) -> Step { Step { action, next } }
@@ -141,18 +154,11 @@ table rule(state: State, class: Class, byte: u8) -> Step {
   :text                         | _      | '}'                => go(:close_branch, :before_selector)
   :text                         | _      | '#'                => go(:number_sign, :text)
   :text                         | _      | 0x00..=0x7F        => go(:accent, :text)
-  :text                         | _      | 0xC2..=0xDF        => go(:begin_character, :tail_1)
-  :text                         | _      | 0xE0               => go(:begin_character, :after_e0)
-  :text                         | _      | 0xED               => go(:begin_character, :after_ed)
-  :text                         | _      | 0xE1..=0xEF        => go(:begin_character, :tail_2)
-  :text                         | _      | 0xF0               => go(:begin_character, :after_f0)
-  :text                         | _      | 0xF1..=0xF3        => go(:begin_character, :tail_3)
-  :text                         | _      | 0xF4               => go(:begin_character, :after_f4)
-  :text                         | _      | _                  => reject(:not_utf8)
+  :text                         | _      | _                  => begin_utf8(byte)
 
   :tail_3                       | :tail  | _                  => keep(:tail_2)
   :tail_2                       | :tail  | _                  => keep(:tail_1)
-  :tail_1                       | :tail  | _                  => keep(:text)
+  :tail_1                       | :tail  | _                  => go(:end_character, :text)
   :tail_3 or :tail_2 or :tail_1 | _      | _                  => reject_token(:not_utf8)
   :after_e0                     | _      | 0xA0..=0xBF        => keep(:tail_1)
   :after_ed                     | _      | 0x80..=0x9F        => keep(:tail_1)
@@ -162,14 +168,14 @@ table rule(state: State, class: Class, byte: u8) -> Step {
   :after_f0 or :after_f4        | _      | _                  => reject_token(:not_utf8)
 
   // Escapes.
-  :escape                       | _      | '{' or '}' or '#'  => keep(:text)
-  :escape                       | _      | '\\' or 'n' or 't' => keep(:text)
+  :escape                       | _      | '{' or '}' or '#'  => go(:end_character, :text)
+  :escape                       | _      | '\\' or 'n' or 't' => go(:end_character, :text)
   :escape                       | _      | 'u'                => keep(:hex_4)
   :escape                       | _      | _                  => reject_token(:bad_escape)
-  :hex_4                        | _      | _                  => keep_hex_digit(byte, :hex_3)
-  :hex_3                        | _      | _                  => keep_hex_digit(byte, :hex_2)
-  :hex_2                        | _      | _                  => keep_hex_digit(byte, :hex_1)
-  :hex_1                        | _      | _                  => keep_hex_digit(byte, :text)
+  :hex_4                        | _      | _                  => if_hex_digit(byte, keep(:hex_3))
+  :hex_3                        | _      | _                  => if_hex_digit(byte, keep(:hex_2))
+  :hex_2                        | _      | _                  => if_hex_digit(byte, keep(:hex_1))
+  :hex_1                        | _      | _                  => if_hex_digit(byte, go(:end_character, :text))
 
   // In the states that are left, a line may end anywhere. That reports the braces that are open.
   _                             | _      | '\n'               => go(:end_line, :line_start)
@@ -187,12 +193,22 @@ table rule(state: State, class: Class, byte: u8) -> Step {
   :name or :after_name          | _      | ','                => keep(:before_kind)
   :name or :after_name          | _      | _                  => reject(:expected_name_end)
 
-  // A choice. Each of its branches is text, and returns to :before_selector.
+  // Its kind. If that's a format, :end_kind goes on to :after_format instead.
   :before_kind                  | :blank | _                  => keep(:before_kind)
   :before_kind                  | :name  | _                  => go(:begin_word, :kind)
   :before_kind                  | _      | _                  => reject(:expected_kind)
   :kind                         | :name  | _                  => go(:extend_word, :kind)
   :kind                         | _      | _                  => go(:end_kind, :after_kind)
+
+  :after_format                 | :blank | _                  => keep(:after_format)
+  :after_format                 | _      | ','                => keep(:style)
+  :after_format or :style       | _      | '}'                => go(:close_brace, :text)
+  :after_format                 | _      | _                  => reject(:expected_format_end)
+  :style                        | _      | '{' or '\\'        => reject(:bad_style)
+  :style                        | _      | 0x00..=0x7F        => keep(:style)
+  :style                        | _      | _                  => begin_utf8(byte)
+
+  // A choice. Each of its branches is text, and returns to :before_selector.
   :after_kind                   | :blank | _                  => keep(:after_kind)
   :after_kind                   | _      | ','                => keep(:before_selector)
   :after_kind                   | _      | _                  => reject(:expected_comma)
@@ -224,8 +240,19 @@ table rule(state: State, class: Class, byte: u8) -> Step {
   :malformed_escape             | _      | _                  => keep(:malformed)
 }
 
-fn keep_hex_digit(byte: u8, next: State) -> Step {
-  if byte.to_digit(16) is none { reject_token(:bad_escape) } else { keep(next) }
+table begin_utf8(byte: u8) -> Step {
+  0xC2..=0xDF => go(:begin_character, :tail_1)
+  0xE0        => go(:begin_character, :after_e0)
+  0xED        => go(:begin_character, :after_ed)
+  0xE1..=0xEF => go(:begin_character, :tail_2)
+  0xF0        => go(:begin_character, :after_f0)
+  0xF1..=0xF3 => go(:begin_character, :tail_3)
+  0xF4        => go(:begin_character, :after_f4)
+  else        => reject(:not_utf8)
+}
+
+fn if_hex_digit(byte: u8, step: Step) -> Step {
+  if byte.to_digit(16) is none { reject_token(:bad_escape) } else { step }
 }
 
 fn tabulate<T: Plain>(cell: fn(State, u8) -> T) -> [[T; 256]; State.all.size] {

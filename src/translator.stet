@@ -16,6 +16,7 @@ pub type Translator {
   output: Output,
   nesting: Nesting,
   state: State = :line_start,
+  around_character: State = :text,  // Where the last escape or UTF-8 character began.
   line: Size = 1,
   column: Size = 1,  // The column of the next character.
   awaited: Awaited = columns.nothing,
@@ -32,6 +33,7 @@ pub spec fn Translator.model(self) -> Model {
     reports: @reported,
     nesting: @nesting.model(),
     state: @state,
+    around_character: @around_character,
     line: @line,
     column: @column,
     awaited: @awaited,
@@ -116,7 +118,8 @@ fn Translator.scan<E>(edit self, input: [u8], write: fn([u8]) fails E, report: f
     spec expected = @model().act(input[at])
 
     byte = input[at]
-    step = @state.step(byte)
+    from = @state
+    step = from.step(byte)
     @state = step.next
     @output.make_room(max_action_bytes, write)
 
@@ -140,7 +143,12 @@ fn Translator.scan<E>(edit self, input: [u8], write: fn([u8]) fails E, report: f
       :begin_token => @begin_token(byte)
       :begin_character => {
         @begin_token(byte)
-        @lengthen(1)
+        @around_character = from
+        if from is :text { @lengthen(1) }
+      }
+      :end_character => {
+        @keep(byte)
+        @state = @around_character
       }
       :number_sign => {
         @keep(byte)
@@ -282,6 +290,11 @@ fn Translator.begin_token(edit self, byte: u8) {
 fn Translator.end_kind(edit self, report: fn(Report)) {
   claim @model() == (old self).model().end_kind()
 
+  if @word.is_format() {
+    @state = :after_format
+    return
+  }
+
   choice = @word.choice() else return @reject(:expected_kind, @token_column, report)
   @nesting.innermost.choice = choice
   if choice is not :select { @nesting.innermost.has_count = true }
@@ -350,6 +363,7 @@ fn Translator.end_line(edit self, line_break: u8, report: fn(Report)) {
   @nesting.clear()
   @output.put(line_break)
   counts.add(edit @line, 1)
+  @around_character = :text
   @column = 1
   @awaited = columns.nothing
   @token_column = 1

@@ -82,6 +82,12 @@ test "a placeholder is kept, and isn't visible" {
   expect translated(`k=\{a\}`) == `k=[\{å\}~~~]`
 }
 
+test "a formatted value is kept with its style, and isn't visible" {
+  expect translated(`pay = Pay {sum, number, ¤#,##0.00} by {d, date, MMM d, y}`)
+    == `pay = [Þåý {sum, number, ¤#,##0.00} ƀý {d, date, MMM d, y}~~~~~~~~]`
+  expect translated(`at = {t , time }{x,number,}`) == `at = [{t , time }{x,number,}]`
+}
+
 test reported {
   `k={}`                                 => "1:4 expected_name"
   `k={a b}`                              => "1:6 expected_name_end"
@@ -91,6 +97,11 @@ test reported {
   `k=}} \{ {\} \\{`                      => "1:3 stray_brace, 1:9 unclosed_brace, 1:15 unclosed_brace"
   `k={n, xselectordinal, other {}}`      => "1:7 expected_kind"
   `k={n, }`                              => "1:7 expected_kind"
+  `k={d, dates}`                         => "1:7 expected_kind"
+  `k={d, date y}`                        => "1:12 expected_format_end"
+  `k={d, date, é{y}}`                    => "1:14 bad_style"
+  `k={d, date, \n}`                      => "1:13 bad_style"
+  `k={d, date, \}`                       => "1:13 bad_style, 1:3 unclosed_brace"
   `k={g, select}`                        => "1:13 expected_choice_comma"
   `k={g, select, male {}}`               => "1:3 missing_choice_other"
   `k={g, select, a {} =1 {}}`            => "1:20 expected_select_name"
@@ -173,6 +184,7 @@ test "braces beyond the stack still pair up, and the next message is whole" {
 
 const sample: Text = "\u{FEFF} # \{é\r\n"
   + `a.b = H#é€😀\n\u00aF{ x }{n , plural , =10 {# a} one{{m,plural,other{b}}}other {} }`
+  + `{x,number}{d, date , ¤y#}`
   + `{g,select,f-1{#{n,selectordinal,offset:10 other{{h,select,other{#}}}=2{}}}other{}}`
   + "\u{800}\u{D7FF}\u{40000}\u{10FFFF}\r}\\\{\nz=z"
 
@@ -244,6 +256,7 @@ table Fragment | text: Str {
   unicode      | `\u00e9`
   count        | "#"
   placeholder  | `{name}`
+  formatted    | `{d, time, h 'é' #}`
 }
 
 type Kind = plural | selectordinal | select
