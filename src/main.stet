@@ -1,15 +1,16 @@
-// pseudoloc [FILE]
+// pseudoloc [--markup] [FILE]
 //
 // Writes the test catalog to standard output, and reports malformed messages on standard error.
 import cli
 import io
 import ./counts
-import ./model { Model }
+import ./model
 import ./problems { Report }
 import ./translator { Translator }
 
 // Makes a catalog's messages longer and accented, to test an app's layout.
 data Options {
+  markup: Bool,           // copy tags such as <b> and entities such as &amp;
   file: cli.FileOrDash?,  // the catalog, which is standard input by default
 }
 
@@ -44,19 +45,20 @@ spec fn input_read() -> [u8] {
 }
 
 // For proofs, this returns all that was written and reported.
-fn translate(file: cli.FileOrDash?, edit reporter: Reporter) -> ProofOnly<model.Outcome> {
+fn translate(options: Options, edit reporter: Reporter) -> ProofOnly<model.Outcome> {
   claim if succeeds {
-    last io.Reader.next returned none and result == model.translate(input_read())
+    last io.Reader.next returned none and result == model.translate(options.markup, input_read())
   }
 
-  var input = io.reader_or_stdin(file?.path()), translator = Translator.new()
+  var input = io.reader_or_stdin(options.file?.path()), translator = Translator.new(options.markup)
+  spec start = model.fresh(options.markup)
   spec var fed: [u8] = []
   while input.next() is some(piece) {
     // `feed` and `finish` both need this.
     invariant translator.model().is_sound()
-    invariant translator.model() == Model {}.read_all(fed) and fed == input_read()
+    invariant translator.model() == start.read_all(fed) and fed == input_read()
 
-    proof model.reads_joined(Model {}, fed, piece)
+    proof model.reads_joined(start, fed, piece)
     spec fed = fed + piece
     translator.feed(piece, write, report => reporter.add(report))
     reporter.flush()
@@ -72,7 +74,7 @@ fn main() -> u8 {
 
   options = cli.read<Options>("pseudoloc") catch e { return cli.report(e) }
   var reporter = Reporter { source: options.file?.text() else "-" }
-  _ = translate(options.file, edit reporter) catch e {
+  _ = translate(options, edit reporter) catch e {
     reporter.flush()
     return match e {
       io.Error(cause) => io.report(2, "pseudoloc: {cause}")

@@ -116,6 +116,8 @@ table Stretch  | start: Str             | repeated: Str        | end: Str    | i
   branches     | `k={n,plural,`         | `=1{a}other{#}`      | "}"         | false
   plurals      | "k="                   | `{n,plural,other{}}` | ""          | false
   select_name  | `k={g,select,other{}`  | "a"                  | `{}}`       | false
+  entities     | "k="                   | "&amp;&a"            | ""          | false
+  not_entity   | "k=&#"                 | "a"                  | ";"         | false
   style        | `k={d,date,`           | "y€"                 | "}"         | false
   open_style   | `k={d,date,`           | "y€"                 | ""          | true
   offset       | `k={n,plural,offset:`  | "1"                  | ` other{}}` | false
@@ -177,13 +179,14 @@ CountedReports is Stderr {
 test "any part of a catalog can be 2 MB long, in 512 KB of memory" {
   set_time_limit(120s)
   stretch = each(Stretch.all)
+  has_markup = each(false, true)
   repeats = 2_000_000 / stretch.repeated.size
   with Stdin = StretchedInput { stretch, repeats },
       Stdout = CountedOutput {},
       Stderr = CountedReports {} {
     has_reported = tasks.isolated(limits: tasks.Limits { memory: 512 << 10 }, () => {
       var reporter = Reporter { source: "-" }
-      _ = translate(none, edit reporter)
+      _ = translate(Options { markup: has_markup, file: none }, edit reporter)
       reporter.has_reported
     })
 

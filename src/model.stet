@@ -3,6 +3,7 @@
 import ./accents
 import ./columns { Awaited }
 import ./growth
+import ./held
 import ./keywords { Choice, Word }
 import ./nesting { max_depth }
 import ./output
@@ -50,6 +51,7 @@ pub spec fn Nesting.columns(self) -> [Int] {
 pub spec data Outcome { catalog: List<u8> = [], reports: List<Report> = [] }
 
 pub spec data Model {
+  has_markup: Bool,
   catalog: List<u8> = [],
   reports: List<Report> = [],
   nesting: Nesting = Nesting {},
@@ -60,6 +62,7 @@ pub spec data Model {
   awaited: Awaited = columns.nothing,
   token_column: Int = 1,
   word: Word = keywords.empty,
+  held: List<u8> = [],
   allows_offset: Bool = false,
 }
 
@@ -68,20 +71,30 @@ pub spec fn Model.is_sound(self) -> Bool {
   depth = @nesting.depth
   if depth < 0 or @nesting.outer.size != min(depth, max_depth) { return false }
   if @around_character is not :text | :style { return false }
+  if @held.size >= held.capacity or (@held != [] and @state.place() is not :held) { return false }
   match @state.place() {
     // Between lines, nothing but the line's number is left from the line before.
-    :between_lines => self
-      == Model { catalog: @catalog, reports: @reports, state: @state, line: @line }
+    :between_lines => self == Model {
+      has_markup: @has_markup,
+      catalog: @catalog,
+      reports: @reports,
+      state: @state,
+      line: @line,
+    }
     :before_message | :comment => @nesting == Nesting {}
-    :text => depth % 2 == 0 and depth <= max_depth
+    :text | :held => depth % 2 == 0 and depth <= max_depth
     :character => depth % 2 == Int(@around_character is :style) and depth <= max_depth
     :argument => depth % 2 == 1 and depth <= max_depth
     :malformed => true
   }
 }
 
+pub spec fn fresh(has_markup: Bool) -> Model { Model { has_markup } }
+
 // The result for a whole catalog.
-pub spec fn translate(input: [u8]) -> Outcome { Model {}.read_all(input).finish() }
+pub spec fn translate(has_markup: Bool, input: [u8]) -> Outcome {
+  fresh(has_markup).read_all(input).finish()
+}
 
 pub spec fn Model.finish(self) -> Outcome {
   last = @read('\n')
@@ -113,6 +126,9 @@ pub spec fn Model.act(self, byte: u8) -> Model {
     :begin_character => next.begin_character(byte, @state)
     :end_character => Model { ..@keep(byte), state: @around_character }
     :number_sign => next.keep(byte).lengthen(Int(not @nesting.innermost.has_count))
+    :hold => next.hold(byte)
+    :release => next.release()
+    :end_entity => next.copy_held().keep(byte).lengthen(1)
     :begin_word => Model { ..next.begin_token(byte), word: keywords.empty.followed_by(byte) }
     :extend_word => Model { ..next.keep(byte), word: @word.followed_by(byte) }
     :end_kind => next.end_kind()
@@ -166,6 +182,19 @@ pub spec fn Model.begin_token(self, byte: u8) -> Model {
 pub spec fn Model.begin_character(self, byte: u8, from: State) -> Model {
   Model { ..@begin_token(byte).lengthen(Int(from is :text)), around_character: from }
 }
+
+pub spec fn Model.hold(self, byte: u8) -> Model {
+  next = Model { ..@pass_ascii(1), held: @held + [byte] }
+  if not @has_markup or held.is_too_long(next.held) { next.release() } else { next }
+}
+
+pub spec fn Model.release(self) -> Model {
+  is_count = @held.get(1) == '#' and @nesting.innermost.has_count
+  next = @write(accents.accented(@held)).lengthen(@held.size - Int(is_count))
+  Model { ..next, held: [], state: :text }
+}
+
+pub spec fn Model.copy_held(self) -> Model { Model { ..@write(@held), held: [] } }
 
 pub spec fn Model.end_kind(self) -> Model {
   if @word.is_format() { return Model { ..self, state: :after_format } }
@@ -230,6 +259,7 @@ pub spec fn unclosed(line: Int, opened_at: [Int]) -> [Report] {
 
 pub spec fn Model.end_line(self, line_break: u8) -> Model {
   Model {
+    has_markup: @has_markup,
     catalog: @catalog + [line_break],
     reports: @reports + unclosed(@line, @nesting.columns()),
     state: @state,

@@ -71,6 +71,8 @@ pub fn Output.put(edit self, byte: u8) {
 pub inline fn Output.put_while(edit self, input: [u8], passes: fn(u8) -> Bool) -> Size {
   claim result <= input.size and every i in 0..result { passes(input[i]) }
   claim @contents() == (old self).contents() + input[..result]
+  claim result == min(input.size, (old self).room()) or not passes(input[result])
+  claim @room() == (old self).room() - result
 
   edit room = @bytes[@size..]
   var taken = 0
@@ -88,7 +90,7 @@ pub inline fn Output.put_while(edit self, input: [u8], passes: fn(u8) -> Bool) -
 pub inline fn Output.accent_while(edit self, input: [u8], passes: fn(u8) -> Bool) -> Size {
   claim result <= input.size and every i in 0..result { passes(input[i]) }
   claim @contents() == (old self).contents() + accents.accented(input[..result])
-  claim if input.size > 0 and passes(input[0]) and (old self).room() >= 4 { result > 0 }
+  claim result == min(input.size, (old self).room() / 4) or not passes(input[result])
 
   edit room = @bytes[@size..]
   var taken = 0, written = 0

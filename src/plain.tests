@@ -4,7 +4,7 @@ import ./problems { Problem, Report }
 
 pub data Outcome { catalog: List<u8> = [], reports: List<Report> = [] }
 
-pub fn translate(input: [u8]) -> Outcome {
+pub fn translate(input: [u8], has_markup: Bool = false) -> Outcome {
   var outcome = Outcome {}, at = 0, number = 1
   while at < input.size {
     end = at + (input[at..].find_where(byte => byte is '\r' | '\n') else input.size - at)
@@ -14,7 +14,7 @@ pub fn translate(input: [u8]) -> Outcome {
       at += 3
     }
 
-    translate_line(input[at..end], number, edit outcome)
+    translate_line(input[at..end], has_markup, number, edit outcome)
     outcome.catalog.extend(input[end..next])
     at = next
     number += 1
@@ -23,8 +23,8 @@ pub fn translate(input: [u8]) -> Outcome {
   outcome
 }
 
-fn translate_line(line: [u8], number: Int, edit outcome: Outcome) {
-  var parser = Parser { line: copy line }
+fn translate_line(line: [u8], has_markup: Bool, number: Int, edit outcome: Outcome) {
+  var parser = Parser { line: copy line, has_markup }
   parser.blanks()
   if parser.peek() is none | some('#') { return outcome.catalog.extend(line) }
 
@@ -54,6 +54,13 @@ fn unclosed_braces(line: [u8]) -> List<Int> {
   open
 }
 
+fn entity_size(text: [u8]) -> Int? {
+  (inside, some(_)) = (try text.strip_prefix("&")).cut(';') else return none
+  name = inside.strip_prefix("#") else inside
+  is_name = 1 <= name.size <= 31 and name.all(byte => byte.is_letter() or byte.is_digit())
+  if is_name { inside.size + 2 } else { none }
+}
+
 fn padding(length: Int) -> Text {
   bands = [(10, length), (15, 11), (20, 14), (30, 17), (50, 20), (70, 21)]
   count = bands.first_where(band => length <= band.0)?.1 else (length * 30 + 99) / 100
@@ -66,7 +73,7 @@ const lookalikes = "åÅƀƁçÇďÐéÉƒƑĝĜĥĤîÎĵĴķĶļĻṁṀñÑö
 
 type Stop = problem(Problem, Int) | ended_in_braces
 
-type Parser { line: List<u8>, at: Int = 0, output: List<u8> = [] }
+type Parser { line: List<u8>, has_markup: Bool, at: Int = 0, output: List<u8> = [] }
 
 fn Parser.peek(self) -> u8? { @line.get(@at) }
 fn Parser.is_at(self, text: Str) -> Bool { @line[@at..].starts_with(text) }
@@ -118,6 +125,9 @@ fn Parser.branch(edit self, depth: Int, has_count: Bool) fails Stop {
       @argument(depth, has_count)
     } else if byte == '#' and has_count {
       @pass(1)
+    } else if @has_markup and entity_size(@line[@at..]) is some(size) {
+      @pass(size)
+      length += 1
     } else if letters.bytes.find(byte) is some(index) {
       @output.extend("{lookalikes[index]}")
       @at += 1

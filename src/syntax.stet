@@ -12,6 +12,9 @@ pub type State =
   | after_key
   | before_message
   | text
+  | after_ampersand     // These three are in what may be an entity.
+  | before_entity_name  // After "&#".
+  | entity_name
   | escape
   | hex_4  // \uXXXX needs four more digits.
   | hex_3
@@ -49,6 +52,7 @@ pub spec type Place =
   | before_message
   | comment
   | text
+  | held
   | character
   | argument
   | malformed
@@ -59,6 +63,7 @@ pub spec fn State.place(self) -> Place {
     :bom_2 | :bom_3 | :indent | :key | :after_key | :before_message => :before_message
     :comment => :comment
     :text => :text
+    :after_ampersand | :before_entity_name | :entity_name => :held
     :escape | :hex_4 | :hex_3 | :hex_2 | :hex_1 => :character
     :tail_3 | :tail_2 | :tail_1 | :after_e0 | :after_ed | :after_f0 | :after_f4 => :character
     :before_name | :name | :after_name | :before_kind | :kind | :after_kind => :argument
@@ -78,6 +83,9 @@ pub type Action =
   | begin_character  // Begins an escape or UTF-8, as a token. In text it's one visible character.
   | end_character  // Copies it, and returns to the state where the character began.
   | number_sign  // Copies it. It's visible unless it stands for a count.
+  | hold  // Holds it back, as what may be markup. Releases what's held if it can't be.
+  | release  // Writes what's held as text, and leaves it.
+  | end_entity  // Copies what's held and then it, as one visible character.
   | begin_word  // Begins a token that should be a keyword.
   | extend_word  // Copies it, and adds it to the word.
   | end_kind  // Checks that the word is a kind, notes which, and leaves it.
@@ -95,7 +103,13 @@ pub type Action =
   | reject_token(Problem)  // Reports a problem where its token began, and leaves it.
 
 pub spec fn Action.leaves_byte(self) -> Bool {
-  self is :leave | :end_kind | :end_category | :begin_message | :reject(_) | :reject_token(_)
+  self is :leave
+    | :release
+    | :end_kind
+    | :end_category
+    | :begin_message
+    | :reject(_)
+    | :reject_token(_)
 }
 
 // The most times in a row that one byte can be left, from this state on.
@@ -103,6 +117,7 @@ pub spec fn State.most_leaves(self) -> Int {
   match self {
     :malformed | :malformed_escape => 0
     :line_start | :after_cr | :before_message | :kind | :category => 2
+    :after_ampersand | :before_entity_name | :entity_name => 2
     else => 1
   }
 }
@@ -153,6 +168,7 @@ table rule(state: State, class: Class, byte: u8) -> Step {
   :text                         | _      | '{'                => go(:open_brace, :before_name)
   :text                         | _      | '}'                => go(:close_branch, :before_selector)
   :text                         | _      | '#'                => go(:number_sign, :text)
+  :text                         | _      | '&'                => go(:hold, :after_ampersand)
   :text                         | _      | 0x00..=0x7F        => go(:accent, :text)
   :text                         | _      | _                  => begin_utf8(byte)
 
@@ -166,6 +182,13 @@ table rule(state: State, class: Class, byte: u8) -> Step {
   :after_f0                     | _      | 0x90..=0xBF        => keep(:tail_2)
   :after_f4                     | _      | 0x80..=0x8F        => keep(:tail_2)
   :after_f0 or :after_f4        | _      | _                  => reject_token(:not_utf8)
+
+  // An entity.
+  :after_ampersand              | _      | '#'                => go(:hold, :before_entity_name)
+  :after_ampersand              | _      | _                  => extend_entity(byte)
+  :before_entity_name           | _      | _                  => extend_entity(byte)
+  :entity_name                  | _      | ';'                => go(:end_entity, :text)
+  :entity_name                  | _      | _                  => extend_entity(byte)
 
   // Escapes.
   :escape                       | _      | '{' or '}' or '#'  => go(:end_character, :text)
@@ -249,6 +272,10 @@ table begin_utf8(byte: u8) -> Step {
   0xF1..=0xF3 => go(:begin_character, :tail_3)
   0xF4        => go(:begin_character, :after_f4)
   else        => reject(:not_utf8)
+}
+
+fn extend_entity(byte: u8) -> Step {
+  if byte.is_letter() or byte.is_digit() { go(:hold, :entity_name) } else { go(:release, :text) }
 }
 
 fn if_hex_digit(byte: u8, step: Step) -> Step {

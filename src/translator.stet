@@ -2,6 +2,7 @@
 import ./columns { Awaited }
 import ./counts
 import ./growth
+import ./held { Held }
 import ./keywords { Word }
 import ./model { Model }
 import ./nesting { Nesting, Scope, max_depth }
@@ -9,10 +10,11 @@ import ./output { Output }
 import ./problems { Problem, Report }
 import ./syntax { State }
 
-// The most that one action writes, apart from padding.
+// The most that one action writes, apart from padding and what was held.
 const max_action_bytes = 4
 
 pub type Translator {
+  has_markup: Bool,
   output: Output,
   nesting: Nesting,
   state: State = :line_start,
@@ -22,6 +24,7 @@ pub type Translator {
   awaited: Awaited = columns.nothing,
   token_column: Int = 1,
   word: Word = keywords.empty,
+  held: Held = Held.new(),
   // Whether "offset:" may come next.
   allows_offset: Bool = false,
   reported: ProofOnly<List<model.Report>> = proof_only([]),  // All that was passed to `report`.
@@ -29,6 +32,7 @@ pub type Translator {
 
 pub spec fn Translator.model(self) -> Model {
   Model {
+    has_markup: @has_markup,
     catalog: @output.contents(),
     reports: @reported,
     nesting: @nesting.model(),
@@ -39,14 +43,15 @@ pub spec fn Translator.model(self) -> Model {
     awaited: @awaited,
     token_column: @token_column,
     word: @word,
+    held: @held.bytes(),
     allows_offset: @allows_offset,
   }
 }
 
-pub fn Translator.new() -> Translator {
-  claim result.model() == Model {}
+pub fn Translator.new(has_markup: Bool) -> Translator {
+  claim result.model() == model.fresh(has_markup)
 
-  Translator { output: Output.new(), nesting: Nesting.new() }
+  Translator { has_markup, output: Output.new(), nesting: Nesting.new() }
 }
 
 // Translates the next piece of the catalog, which may be cut anywhere. All of its output has been
@@ -153,6 +158,16 @@ fn Translator.scan<E>(edit self, input: [u8], write: fn([u8]) fails E, report: f
       :number_sign => {
         @keep(byte)
         if not @nesting.innermost.has_count { @lengthen(1) }
+      }
+      :hold => @hold(byte, write)
+      :release => {
+        @release(write)
+        continue
+      }
+      :end_entity => {
+        @copy_held(write)
+        @keep(byte)
+        @lengthen(1)
       }
       :begin_word => {
         @begin_token(byte)
@@ -285,6 +300,35 @@ fn Translator.begin_token(edit self, byte: u8) {
 
   @token_column = @column
   @keep(byte)
+}
+
+fn Translator.hold<E>(edit self, byte: u8, write: fn([u8]) fails E) {
+  proved require @held.bytes().size < held.capacity
+  claim if succeeds { @model() == (old self).model().hold(byte) }
+
+  @held.push(byte)
+  @pass_ascii(1)
+  if not @has_markup or @held.is_too_long() { @release(write) }
+}
+
+fn Translator.release<E>(edit self, write: fn([u8]) fails E) {
+  claim if succeeds { @model() == (old self).model().release() }
+
+  @output.make_room(4 * held.capacity, write)
+  taken = @output.accent_while(@held.bytes(), _ => true)
+  is_count = @held.has_number_sign() and @nesting.innermost.has_count
+  @lengthen(taken - Int(is_count))
+  @held.clear()
+  @state = :text
+}
+
+fn Translator.copy_held<E>(edit self, write: fn([u8]) fails E) {
+  claim if succeeds { @model() == (old self).model().copy_held() }
+  claim if succeeds { @output.room() > 0 }
+
+  @output.make_room(held.capacity + 1, write)
+  _ = @output.put_while(@held.bytes(), _ => true)
+  @held.clear()
 }
 
 fn Translator.end_kind(edit self, report: fn(Report)) {

@@ -1,8 +1,8 @@
 import tasks
 import ./plain { Outcome }
 
-fn run(input: [u8], piece_size: Int = 1 << 20) -> Outcome {
-  var translator = Translator.new(), catalog = List<u8>(), reports = List<Report>()
+fn run(input: [u8], has_markup: Bool = false, piece_size: Int = 1 << 20) -> Outcome {
+  var translator = Translator.new(has_markup), catalog = List<u8>(), reports = List<Report>()
   for piece in input.chunks(piece_size) {
     translator.feed(piece, bytes => catalog.extend(bytes), report => reports.push(report))
   }
@@ -12,8 +12,8 @@ fn run(input: [u8], piece_size: Int = 1 << 20) -> Outcome {
 }
 
 // The test catalog, or none if anything was reported.
-fn translated(input: Str) -> Text? {
-  outcome = run(input)
+fn translated(input: Str, has_markup: Bool = false) -> Text? {
+  outcome = run(input, has_markup)
   if outcome.reports.is_empty() { outcome.catalog.into_text() } else { none }
 }
 
@@ -166,6 +166,33 @@ test "a bad offset is reported where it starts" {
   expect reported("k=\{n,plural,{offset}other\{}}") == "1:13 bad_offset"
 }
 
+test "markup is text without the option" {
+  expect translated("plain = <b>&lt;") == "plain = [<ƀ>&ļţ;~~~~~~~]"
+}
+
+fn with_markup(input: Str) -> Text? { translated(input, has_markup: true) }
+
+test "an entity is kept and counts as one, and any other ampersand is text" {
+  expect with_markup("a = Q&A") == "a = [Ǫ&Å~~~]"
+  expect with_markup("c = &&amp;&;&#x27;") == "c = [&&amp;&;&#x27;~~~~~]"
+  expect with_markup(`d = {n, plural, other {&#39;&#a}}`)
+    == `d = [{n, plural, other {&#39;&#å~~~}}]`
+  expect with_markup("k=&#;&a-b;") == "k=[&#;&å-ƀ;~~~~~~~~]"
+}
+
+test "an entity's name has at most 31 characters" {
+  start = each("&", "&#")
+  expect with_markup("e = {start}{"a".repeat(31)};") == "e = [{start}{"a".repeat(31)};~]"
+  expect with_markup("f = {start}{"a".repeat(32)};")
+    == "f = [{start}{"å".repeat(32)};~~~~~~~ ~~~~~~~ ~~~~]"
+  for size in 0..70 {
+    for end in ["", ";", "}}", ";}}", "&a;}}", "\nk=;"] {
+      input = `k={n,plural,other{` + start + "m1".repeat(35)[..size] + end
+      expect run(input, has_markup: true, piece_size: 7) == plain.translate(input, has_markup: true)
+    }
+  }
+}
+
 fn nested(plurals: Size, inside: Str) -> Text {
   "k=" + `{n,plural,other{`.repeat(plurals) + inside + `}}`.repeat(plurals)
 }
@@ -184,13 +211,14 @@ test "braces beyond the stack still pair up, and the next message is whole" {
 
 const sample: Text = "\u{FEFF} # \{é\r\n"
   + `a.b = H#é€😀\n\u00aF{ x }{n , plural , =10 {# a} one{{m,plural,other{b}}}other {} }`
+  + `&a;&#10;{n,plural,other{&#x}}`
   + `{x,number}{d, date , ¤y#}`
   + `{g,select,f-1{#{n,selectordinal,offset:10 other{{h,select,other{#}}}=2{}}}other{}}`
   + "\u{800}\u{D7FF}\u{40000}\u{10FFFF}\r}\\\{\nz=z"
 
 // So changing each of its bytes tries every cell of the table.
 test "the sample passes through every state" {
-  var translator = Translator.new(), seen = Set<State>()
+  var translator = Translator.new(true), seen = Set<State>()
   for byte in sample.bytes {
     seen.add(translator.state)
     translator.feed([byte], _ => {}, _ => {})
@@ -200,24 +228,27 @@ test "the sample passes through every state" {
 }
 
 test "the result is the same wherever the input is cut, or ends" {
+  has_markup = each(false, true)
   for size in 1..=sample.size {
-    expect run(sample, size) == plain.translate(sample)
-    expect run(sample.bytes[..size]) == plain.translate(sample.bytes[..size])
+    expect run(sample, has_markup, size) == plain.translate(sample, has_markup)
+    expect run(sample.bytes[..size], has_markup)
+      == plain.translate(sample.bytes[..size], has_markup)
   }
 }
 
 test "the result is the same wherever the output buffer fills" {
+  has_markup = each(false, true)
   input = sample + "z".repeat(20)
-  expected = plain.translate(input).catalog
+  expected = plain.translate(input, has_markup).catalog
   for room in 0..=expected.size {
     comment = "#".repeat(output.capacity - 1 - room) + "\n"
-    expect run(comment + input).catalog == concat([comment, expected])
+    expect run(comment + input, has_markup).catalog == concat([comment, expected])
   }
 }
 
 test "a message of 8 MB is translated in 1 MB of memory" {
   written = tasks.isolated(limits: tasks.Limits { memory: 1 << 20 }, () => {
-    var translator = Translator.new(), size = 0
+    var translator = Translator.new(false), size = 0
     piece = "a".repeat(1000)
     translator.feed("k=", bytes => { size += bytes.size }, _ => {})
     for _ in 0..8000 {
@@ -232,10 +263,11 @@ test "a message of 8 MB is translated in 1 MB of memory" {
 }
 
 test "any byte in any place gives the plain version's result" {
+  has_markup = each(false, true)
   at = each(0..sample.size)
   for byte in 0..256 {
     input = concat([sample.bytes[..at], [u8(byte)], sample.bytes[at + 1..]])
-    expect run(input) == plain.translate(input)
+    expect run(input, has_markup) == plain.translate(input, has_markup)
   }
 }
 
@@ -257,6 +289,9 @@ table Fragment | text: Str {
   count        | "#"
   placeholder  | `{name}`
   formatted    | `{d, time, h 'é' #}`
+  entity       | "&amp;"
+  ampersand    | "&"
+  semicolon    | ";"
 }
 
 type Kind = plural | selectordinal | select
@@ -277,18 +312,20 @@ fn message(parts: [Part]) -> Text {
 }
 
 test "a well-formed message stays well formed" (parts: List<Part>, piece_size: PieceSize) {
+  has_markup = each(false, true)
   input = "key = {message(parts)}"
-  outcome = run(input, piece_size)
-  expect outcome == plain.translate(input)
-  expect outcome.reports == [] and run(outcome.catalog).reports == []
+  outcome = run(input, has_markup, piece_size)
+  expect outcome == plain.translate(input, has_markup)
+  expect outcome.reports == [] and run(outcome.catalog, has_markup).reports == []
 }
 
 test "a message that has lost a closing brace is reported" (parts: List<Part>, choice: u16) {
+  has_markup = each(false, true)
   var input = copy "key = \{name}{message(parts)}".bytes
   closings = List.filled_by(input.size, at => at).filter(at => input[at] == '}')
   _ = input.remove(closings[Int(choice) % closings.size])
-  outcome = run(input)
-  expect outcome == plain.translate(input)
+  outcome = run(input, has_markup)
+  expect outcome == plain.translate(input, has_markup)
   expect outcome.reports.count(report => report.problem is :unclosed_brace) == 1
 }
 
@@ -298,9 +335,10 @@ test "no damage reaches the following message" (
   junk: List<u8>,
   following: List<Part>,
 ) {
+  has_markup = each(false, true)
   before = concat(["a = {message(damaged)}".bytes.first_items(cut), junk, "\n"])
   after = "b = {message(following)}\n"
-  alone = run(before)
-  expect run(concat([before, after]))
-    == Outcome { ..alone, catalog: alone.catalog + run(after).catalog }
+  alone = run(before, has_markup)
+  expect run(concat([before, after]), has_markup)
+    == Outcome { ..alone, catalog: alone.catalog + run(after, has_markup).catalog }
 }

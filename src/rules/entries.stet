@@ -2,7 +2,7 @@
 import /src/accents
 import /src/growth
 import /src/keywords
-import /src/model { Model, Nesting, Outcome, Scope, reads_joined, reads_kept_run, translate }
+import /src/model { Model, Nesting, Outcome, Scope, reads_joined, reads_kept_run, fresh, translate }
 import /src/output
 import /src/syntax { State }
 import ./braces { byte_order_mark }
@@ -12,17 +12,17 @@ import ./grammar {
 }
 import ./lines { is_line_break }
 
-pub proof fn entries_are_translated(mark: [u8], entry: Entry) {
+pub proof fn entries_are_translated(has_markup: Bool, mark: [u8], entry: Entry) {
   require mark == [] or mark == byte_order_mark, entry.is_well_formed()
-  claim translate(mark + entry.source())
+  claim translate(has_markup, mark + entry.source())
     == Outcome { catalog: mark + entry.translated().source(), reports: [] }
 
   head = mark + entry.key.source() + ['='] + entry.blanks
   message = source_of(entry.message)
-  before = Model {}.read_all(head)
+  before = fresh(has_markup).read_all(head)
   opened = Model { ..before.write("["), state: :text }
-  reads_head(mark, entry)
-  reads_joined(Model {}, head, message)
+  reads_head(has_markup, mark, entry)
+  reads_joined(fresh(has_markup), head, message)
   prove mark + entry.source() == head + message
   prove before.read_all(message).read('\n') == opened.read_all(message).read('\n') by {
     if message.size > 0 { prove before.read(message[0]) == opened.read(message[0]) }
@@ -37,15 +37,15 @@ pub proof fn entries_are_translated(mark: [u8], entry: Entry) {
 }
 
 // A blank line or a comment is copied, and never reported.
-pub proof fn comments_are_copied(mark: [u8], indent: [u8], comment: [u8]) {
+pub proof fn comments_are_copied(has_markup: Bool, mark: [u8], indent: [u8], comment: [u8]) {
   require mark == [] or mark == byte_order_mark, is_blank(indent)
   require comment == [] or comment[0] == '#', every byte in comment { not is_line_break(byte) }
 
   spec line = mark + indent + comment
-  claim translate(line) == Outcome { catalog: line, reports: [] }
+  claim translate(has_markup, line) == Outcome { catalog: line, reports: [] }
 
-  reads_mark(mark)
-  marked = Model {}.read_all(mark)
+  reads_mark(has_markup, mark)
+  marked = fresh(has_markup).read_all(mark)
   if indent.size > 0 { reads_kept_run(marked.read(indent[0]), indent[1..]) }
   indented = marked.read_all(indent)
   prove copies(marked, indent) and indented.state is :line_start | :indent
@@ -53,8 +53,8 @@ pub proof fn comments_are_copied(mark: [u8], indent: [u8], comment: [u8]) {
   last = indented.read_all(comment)
   prove copies(indented, comment) and last.state is :line_start | :indent | :comment
   prove wrote(last, last.read('\n'), "\n")
-  reads_joined(Model {}, mark, indent)
-  reads_joined(Model {}, mark + indent, comment)
+  reads_joined(fresh(has_markup), mark, indent)
+  reads_joined(fresh(has_markup), mark + indent, comment)
 }
 
 // The rest of this file is the proof. It has a lemma for each piece of the grammar.
@@ -90,11 +90,12 @@ proof fn source_of_padded(parts: [Part], is_in_branch: Bool) {
   source_of_characters(padding)
 }
 
-proof fn reads_mark(mark: [u8]) {
+proof fn reads_mark(has_markup: Bool, mark: [u8]) {
   require mark == [] or mark == byte_order_mark
-  claim copies(Model {}, mark) and Model {}.read_all(mark).state is :line_start | :indent
+  claim copies(fresh(has_markup), mark)
+    and fresh(has_markup).read_all(mark).state is :line_start | :indent
 
-  unfold Model {}.read_all(mark) 4
+  unfold fresh(has_markup).read_all(mark) 4
 }
 
 proof fn reads_comment(from: Model, text: [u8]) {
@@ -104,22 +105,23 @@ proof fn reads_comment(from: Model, text: [u8]) {
   if text.size > 0 { reads_comment(from.read(text[0]), text[1..]) }
 }
 
-proof fn reads_head(mark: [u8], entry: Entry) {
+proof fn reads_head(has_markup: Bool, mark: [u8], entry: Entry) {
   require mark == [] or mark == byte_order_mark, entry.is_well_formed()
 
   spec head = mark + entry.key.source() + ['='] + entry.blanks
-  claim copies(Model {}, head) and Model {}.read_all(head).state is :before_message
+  claim copies(fresh(has_markup), head)
+    and fresh(has_markup).read_all(head).state is :before_message
 
   key = entry.key.source()
-  marked = Model {}.read_all(mark)
+  marked = fresh(has_markup).read_all(mark)
   indented = Model { ..marked, state: :indent }
-  reads_mark(mark)
+  reads_mark(has_markup, mark)
   prove marked.read(key[0]) == indented.read(key[0])
   prove marked.read_all(key) == indented.read_all(key)
   reads_name(indented, entry.key)
   reads_kept_run(marked.read_all(key).read('='), entry.blanks)
-  reads_joined(Model {}, mark, key)
-  reads_around(Model {}, mark + key, '=', entry.blanks)
+  reads_joined(fresh(has_markup), mark, key)
+  reads_around(fresh(has_markup), mark + key, '=', entry.blanks)
 }
 
 proof fn reads_around(from: Model, first: [u8], byte: u8, second: [u8]) {
