@@ -67,6 +67,45 @@ test "mistakes in choices and styles are reported" with scenarios {
   })
 }
 
+test "--markup copies tags and entities" with scenarios {
+  input = lines([
+    `terms = <a href="{url}" title='Café > "menu'>Terms</a><br/>`,
+    `cart = {n, plural, other {<b id="#{n, number}\t">#</b>&nbsp;items}}`,
+  ])
+  stdout = lines([
+    `terms = [<a href="{url}" title='Café > "menu'>Ţéŕṁš</a><br/>~~~~~]`,
+    `cart = [{n, plural, other {<b id="#{n, number}\t">#</b>&nbsp;îţéṁš~~~~~~}}]`,
+  ])
+  with_tool(() => {
+    scenarios.write_file("shop.messages", input)
+    expect run_command("--markup shop.messages") == CommandResult { stdout }
+    expect run_command("", input: "k=<b>&lt;").stdout == "k=[<ƀ>&ļţ;~~~~~~~]"
+  })
+}
+
+test "mistakes in tags are reported" with scenarios {
+  input = lines([
+    `a = Go <a href="x>here</a>`,
+    `b = {n, plural, other {a <b}} c>`,
+    `c = See <img alt="{g, select, other {it}}"> now`,
+    `ok = "OK">`,
+  ])
+  stdout = lines([
+    `a = [Ĝö <a href="x>here</a>`,
+    `b = [{n, plural, other {å <b}} c>`,
+    `c = [Šéé <img alt="{g, select, other {it}}"> now`,
+    `ok = ["ÖĶ">~~~~~]`,
+  ])
+  stderr = lines([
+    "-:1:8: this '<' is never closed",
+    "-:2:26: this '<' is never closed",
+    "-:3:23: a tag can't hold a choice",
+  ])
+  with_tool(() => {
+    expect run_command("--markup", input: input) == CommandResult { exit_code: 1, stdout, stderr }
+  })
+}
+
 test "a missing file or a wrong command line exits with 2" with scenarios {
   with_tool(() => {
     expect run_command("x")
@@ -116,6 +155,8 @@ table Stretch  | start: Str             | repeated: Str        | end: Str    | i
   branches     | `k={n,plural,`         | `=1{a}other{#}`      | "}"         | false
   plurals      | "k="                   | `{n,plural,other{}}` | ""          | false
   select_name  | `k={g,select,other{}`  | "a"                  | `{}}`       | false
+  tag          | "k=<a "                | `b="é{c}"`           | ">"         | false
+  tags         | "k="                   | "<b>a<"              | ""          | false
   entities     | "k="                   | "&amp;&a"            | ""          | false
   not_entity   | "k=&#"                 | "a"                  | ";"         | false
   style        | `k={d,date,`           | "y€"                 | "}"         | false

@@ -57,10 +57,12 @@ pub spec data Model {
   nesting: Nesting = Nesting {},
   state: State = :line_start,
   around_character: State = :text,
+  around_placeholder: State = :text,
   line: Int = 1,
   column: Int = 1,
   awaited: Awaited = columns.nothing,
   token_column: Int = 1,
+  tag_column: Int = 1,
   word: Word = keywords.empty,
   held: List<u8> = [],
   allows_offset: Bool = false,
@@ -70,7 +72,8 @@ pub spec data Model {
 pub spec fn Model.is_sound(self) -> Bool {
   depth = @nesting.depth
   if depth < 0 or @nesting.outer.size != min(depth, max_depth) { return false }
-  if @around_character is not :text | :style { return false }
+  if @around_character is not :style and not @around_character.is_text_or_tag() { return false }
+  if not @around_placeholder.is_text_or_tag() { return false }
   if @held.size >= held.capacity or (@held != [] and @state.place() is not :held) { return false }
   match @state.place() {
     // Between lines, nothing but the line's number is left from the line before.
@@ -82,7 +85,7 @@ pub spec fn Model.is_sound(self) -> Bool {
       line: @line,
     }
     :before_message | :comment => @nesting == Nesting {}
-    :text | :held => depth % 2 == 0 and depth <= max_depth
+    :text | :held | :tag => depth % 2 == 0 and depth <= max_depth
     :character => depth % 2 == Int(@around_character is :style) and depth <= max_depth
     :argument => depth % 2 == 1 and depth <= max_depth
     :malformed => true
@@ -129,6 +132,7 @@ pub spec fn Model.act(self, byte: u8) -> Model {
     :hold => next.hold(byte)
     :release => next.release()
     :end_entity => next.copy_held().keep(byte).lengthen(1)
+    :begin_tag => Model { ..next.copy_held().keep(byte), tag_column: @column - 1 }
     :begin_word => Model { ..next.begin_token(byte), word: keywords.empty.followed_by(byte) }
     :extend_word => Model { ..next.keep(byte), word: @word.followed_by(byte) }
     :end_kind => next.end_kind()
@@ -137,6 +141,8 @@ pub spec fn Model.act(self, byte: u8) -> Model {
     :begin_number => next.begin_number(byte)
     :open_brace => next.open_brace().keep(byte)
     :close_brace => if @nesting.depth > 0 { next.close().keep(byte) } else { next.keep(byte) }
+    :open_placeholder => Model { ..next.open_brace().keep(byte), around_placeholder: @state }
+    :close_placeholder => Model { ..@close().keep(byte), state: @around_placeholder }
     :close_branch => next.close_branch().keep(byte)
     :close_choice => next.close_choice().keep(byte)
     :begin_message => next.write("[")
@@ -148,6 +154,7 @@ pub spec fn Model.act(self, byte: u8) -> Model {
     :end_line => next.end_line(byte)
     :reject(problem) => next.reject(problem, @column)
     :reject_token(problem) => next.reject(problem, @token_column)
+    :reject_tag => next.reject(:unclosed_tag, @tag_column)
   }
 }
 
@@ -199,6 +206,7 @@ pub spec fn Model.copy_held(self) -> Model { Model { ..@write(@held), held: [] }
 pub spec fn Model.end_kind(self) -> Model {
   if @word.is_format() { return Model { ..self, state: :after_format } }
   choice = @word.choice() else return @reject(:expected_kind, @token_column)
+  if @around_placeholder is not :text { return @reject(:choice_in_tag, @token_column) }
   Model { ..self, nesting: @nesting.begin_choice(choice), allows_offset: choice is not :select }
 }
 

@@ -122,9 +122,11 @@ fn Parser.branch(edit self, depth: Int, has_count: Bool) fails Stop {
   var length = 0
   while @peek() is some(byte) and byte != '}' {
     if byte == '{' {
-      @argument(depth, has_count)
+      @argument(depth, has_count, is_in_tag: false)
     } else if byte == '#' and has_count {
       @pass(1)
+    } else if @has_markup and @line[@at..] is ['<', 'a'..='z' | 'A'..='Z' | '/', ..] {
+      @tag(depth)
     } else if @has_markup and entity_size(@line[@at..]) is some(size) {
       @pass(size)
       length += 1
@@ -143,6 +145,26 @@ fn Parser.branch(edit self, depth: Int, has_count: Bool) fails Stop {
   @output.extend(padding(length))
 }
 
+fn Parser.tag(edit self, depth: Int) fails Stop {
+  opened_at = @at
+  var quote: u8? = none
+  while quote is not none or not @accept('>') {
+    match @peek() {
+      none | some('}') => fail Stop.problem(:unclosed_tag, opened_at)
+      some('{') => @argument(depth, has_count: false, is_in_tag: true)
+      some(byte) => {
+        if quote == byte {
+          quote = none
+        } else if quote is none and byte is '"' | '\'' {
+          quote = byte
+        }
+
+        @character()
+      }
+    }
+  }
+}
+
 fn Parser.character(edit self) {
   next = copy @line[@at..].first_items(6)
   if next is ['\\', '{' | '}' | '#' | '\\' | 'n' | 't', ..] {
@@ -157,7 +179,7 @@ fn Parser.character(edit self) {
   }
 }
 
-fn Parser.argument(edit self, depth: Int, has_count: Bool) fails Stop {
+fn Parser.argument(edit self, depth: Int, has_count: Bool, is_in_tag: Bool) fails Stop {
   if depth == 64 { fail Stop.problem(:too_deep, @at) }
   opened_at = @at
   @pass(1)
@@ -171,6 +193,7 @@ fn Parser.argument(edit self, depth: Int, has_count: Bool) fails Stop {
   kind = @word()
   if kind is "number" | "date" | "time" { return @format() }
   @demand(kind is "plural" | "selectordinal" | "select", :expected_kind, @at - kind.size)
+  @demand(not is_in_tag, :choice_in_tag, @at - kind.size)
   @punctuation(',', if kind == "plural" { :expected_comma } else { :expected_choice_comma })
   @blanks()
   if kind != "select" and @is_at("offset:") { @offset() }

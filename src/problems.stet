@@ -22,6 +22,8 @@ pub table Problem       | message: Str {
   expected_branch       | `expected '{' after the selector`
   missing_other         | "this plural has no 'other' branch"
   missing_choice_other  | "this choice has no 'other' branch"
+  unclosed_tag          | "this '<' is never closed"
+  choice_in_tag         | "a tag can't hold a choice"
 }
 
 // The state table treats every choice as a plural. This gives the others their own words.

@@ -15,6 +15,10 @@ pub type State =
   | after_ampersand     // These three are in what may be an entity.
   | before_entity_name  // After "&#".
   | entity_name
+  | after_angle  // After a "<" that may open a tag.
+  | tag
+  | double_quoted
+  | single_quoted
   | escape
   | hex_4  // \uXXXX needs four more digits.
   | hex_3
@@ -53,6 +57,7 @@ pub spec type Place =
   | comment
   | text
   | held
+  | tag
   | character
   | argument
   | malformed
@@ -63,7 +68,8 @@ pub spec fn State.place(self) -> Place {
     :bom_2 | :bom_3 | :indent | :key | :after_key | :before_message => :before_message
     :comment => :comment
     :text => :text
-    :after_ampersand | :before_entity_name | :entity_name => :held
+    :after_ampersand | :before_entity_name | :entity_name | :after_angle => :held
+    :tag | :double_quoted | :single_quoted => :tag
     :escape | :hex_4 | :hex_3 | :hex_2 | :hex_1 => :character
     :tail_3 | :tail_2 | :tail_1 | :after_e0 | :after_ed | :after_f0 | :after_f4 => :character
     :before_name | :name | :after_name | :before_kind | :kind | :after_kind => :argument
@@ -72,6 +78,8 @@ pub spec fn State.place(self) -> Place {
     :malformed | :malformed_escape => :malformed
   }
 }
+
+pub spec fn State.is_text_or_tag(self) -> Bool { @place() is :text | :tag }
 
 // What the translator does with a byte. One that it "leaves" is read again in the next state.
 pub type Action =
@@ -86,6 +94,7 @@ pub type Action =
   | hold  // Holds it back, as what may be markup. Releases what's held if it can't be.
   | release  // Writes what's held as text, and leaves it.
   | end_entity  // Copies what's held and then it, as one visible character.
+  | begin_tag  // Copies the "<" that's held and then it, and remembers the tag's column.
   | begin_word  // Begins a token that should be a keyword.
   | extend_word  // Copies it, and adds it to the word.
   | end_kind  // Checks that the word is a kind, notes which, and leaves it.
@@ -94,6 +103,8 @@ pub type Action =
   | begin_number  // Checks that the choice isn't a select, and begins a token.
   | open_brace  // Copies it, and pushes a scope.
   | close_brace  // Copies it, and pops a scope if there is one.
+  | open_placeholder  // Opens a brace in text or a tag. It may turn out to be a choice's.
+  | close_placeholder  // Closes the brace, and returns to the state where it opened.
   | close_branch  // Pads the branch, and closes its brace.
   | close_choice  // Checks that there was an `other` branch, and closes the brace.
   | begin_message  // Writes the opening bracket, and leaves it.
@@ -101,6 +112,7 @@ pub type Action =
   | end_line  // Copies it, and forgets the line.
   | reject(Problem)  // Reports a problem at this byte, and leaves it.
   | reject_token(Problem)  // Reports a problem where its token began, and leaves it.
+  | reject_tag  // Reports that the tag is never closed, and leaves it.
 
 pub spec fn Action.leaves_byte(self) -> Bool {
   self is :leave
@@ -110,6 +122,7 @@ pub spec fn Action.leaves_byte(self) -> Bool {
     | :begin_message
     | :reject(_)
     | :reject_token(_)
+    | :reject_tag
 }
 
 // The most times in a row that one byte can be left, from this state on.
@@ -117,7 +130,7 @@ pub spec fn State.most_leaves(self) -> Int {
   match self {
     :malformed | :malformed_escape => 0
     :line_start | :after_cr | :before_message | :kind | :category => 2
-    :after_ampersand | :before_entity_name | :entity_name => 2
+    :after_ampersand | :before_entity_name | :entity_name | :after_angle => 2
     else => 1
   }
 }
@@ -165,10 +178,11 @@ table rule(state: State, class: Class, byte: u8) -> Step {
   :text                         | _      | '\n'               => go(:end_message, :line_start)
   :text                         | _      | '\r'               => go(:end_message, :after_cr)
   :text                         | _      | '\\'               => go(:begin_character, :escape)
-  :text                         | _      | '{'                => go(:open_brace, :before_name)
+  :text                         | _      | '{'                => go(:open_placeholder, :before_name)
   :text                         | _      | '}'                => go(:close_branch, :before_selector)
   :text                         | _      | '#'                => go(:number_sign, :text)
   :text                         | _      | '&'                => go(:hold, :after_ampersand)
+  :text                         | _      | '<'                => go(:hold, :after_angle)
   :text                         | _      | 0x00..=0x7F        => go(:accent, :text)
   :text                         | _      | _                  => begin_utf8(byte)
 
@@ -189,6 +203,19 @@ table rule(state: State, class: Class, byte: u8) -> Step {
   :before_entity_name           | _      | _                  => extend_entity(byte)
   :entity_name                  | _      | ';'                => go(:end_entity, :text)
   :entity_name                  | _      | _                  => extend_entity(byte)
+
+  // A tag.
+  :after_angle                  | _      | 'a'..='z'          => go(:begin_tag, :tag)
+  :after_angle                  | _      | 'A'..='Z' or '/'   => go(:begin_tag, :tag)
+  :after_angle                  | _      | _                  => go(:release, :text)
+  :tag                          | _      | '>'                => keep(:text)
+  :tag                          | _      | '"'                => keep(:double_quoted)
+  :tag                          | _      | '\''               => keep(:single_quoted)
+  :tag                          | _      | _                  => extend_tag(:tag, byte)
+  :double_quoted                | _      | '"'                => keep(:tag)
+  :double_quoted                | _      | _                  => extend_tag(:double_quoted, byte)
+  :single_quoted                | _      | '\''               => keep(:tag)
+  :single_quoted                | _      | _                  => extend_tag(:single_quoted, byte)
 
   // Escapes.
   :escape                       | _      | '{' or '}' or '#'  => go(:end_character, :text)
@@ -212,7 +239,7 @@ table rule(state: State, class: Class, byte: u8) -> Step {
   :before_name or :name         | :name  | _                  => keep(:name)
   :before_name                  | _      | _                  => reject(:expected_name)
   :name or :after_name          | :blank | _                  => keep(:after_name)
-  :name or :after_name          | _      | '}'                => go(:close_brace, :text)
+  :name or :after_name          | _      | '}'                => go(:close_placeholder, :text)
   :name or :after_name          | _      | ','                => keep(:before_kind)
   :name or :after_name          | _      | _                  => reject(:expected_name_end)
 
@@ -225,7 +252,7 @@ table rule(state: State, class: Class, byte: u8) -> Step {
 
   :after_format                 | :blank | _                  => keep(:after_format)
   :after_format                 | _      | ','                => keep(:style)
-  :after_format or :style       | _      | '}'                => go(:close_brace, :text)
+  :after_format or :style       | _      | '}'                => go(:close_placeholder, :text)
   :after_format                 | _      | _                  => reject(:expected_format_end)
   :style                        | _      | '{' or '\\'        => reject(:bad_style)
   :style                        | _      | 0x00..=0x7F        => keep(:style)
@@ -272,6 +299,14 @@ table begin_utf8(byte: u8) -> Step {
   0xF1..=0xF3 => go(:begin_character, :tail_3)
   0xF4        => go(:begin_character, :after_f4)
   else        => reject(:not_utf8)
+}
+
+table extend_tag(state: State, byte: u8) -> Step {
+  _ | '}' or '\n' or '\r' => go(:reject_tag, :malformed)
+  _ | '\\'                => go(:begin_character, :escape)
+  _ | '{'                 => go(:open_placeholder, :before_name)
+  _ | 0x00..=0x7F         => keep(state)
+  _ | _                   => begin_utf8(byte)
 }
 
 fn extend_entity(byte: u8) -> Step {

@@ -18,11 +18,13 @@ pub type Translator {
   output: Output,
   nesting: Nesting,
   state: State = :line_start,
-  around_character: State = :text,  // Where the last escape or UTF-8 character began.
+  around_character: State = :text,    // Where the last escape or UTF-8 character began.
+  around_placeholder: State = :text,  // Where the last placeholder opened.
   line: Size = 1,
   column: Size = 1,  // The column of the next character.
   awaited: Awaited = columns.nothing,
   token_column: Int = 1,
+  tag_column: Int = 1,
   word: Word = keywords.empty,
   held: Held = Held.new(),
   // Whether "offset:" may come next.
@@ -38,10 +40,12 @@ pub spec fn Translator.model(self) -> Model {
     nesting: @nesting.model(),
     state: @state,
     around_character: @around_character,
+    around_placeholder: @around_placeholder,
     line: @line,
     column: @column,
     awaited: @awaited,
     token_column: @token_column,
+    tag_column: @tag_column,
     word: @word,
     held: @held.bytes(),
     allows_offset: @allows_offset,
@@ -169,6 +173,11 @@ fn Translator.scan<E>(edit self, input: [u8], write: fn([u8]) fails E, report: f
         @keep(byte)
         @lengthen(1)
       }
+      :begin_tag => {
+        @tag_column = @column - 1
+        @copy_held(write)
+        @keep(byte)
+      }
       :begin_word => {
         @begin_token(byte)
         @word = keywords.empty.followed_by(byte)
@@ -196,17 +205,22 @@ fn Translator.scan<E>(edit self, input: [u8], write: fn([u8]) fails E, report: f
         }
       }
       :open_brace => {
-        if @nesting.depth == max_depth and @state is not :malformed {
-          @reject(:too_deep, @column, report)
-        }
-
-        @nesting.open(@column)
-        @allows_offset = false
+        @open_brace(report)
         @keep(byte)
       }
       :close_brace => {
         if @nesting.depth > 0 { @nesting.close() }
         @keep(byte)
+      }
+      :open_placeholder => {
+        @around_placeholder = from
+        @open_brace(report)
+        @keep(byte)
+      }
+      :close_placeholder => {
+        @nesting.close()
+        @keep(byte)
+        @state = @around_placeholder
       }
       :close_branch => {
         @close_branch(write, report)
@@ -235,6 +249,10 @@ fn Translator.scan<E>(edit self, input: [u8], write: fn([u8]) fails E, report: f
       }
       :reject_token(problem) => {
         @reject(problem, @token_column, report)
+        continue
+      }
+      :reject_tag => {
+        @reject(:unclosed_tag, @tag_column, report)
         continue
       }
     }
@@ -340,6 +358,7 @@ fn Translator.end_kind(edit self, report: fn(Report)) {
   }
 
   choice = @word.choice() else return @reject(:expected_kind, @token_column, report)
+  if @around_placeholder is not :text { return @reject(:choice_in_tag, @token_column, report) }
   @nesting.innermost.choice = choice
   if choice is not :select { @nesting.innermost.has_count = true }
   @allows_offset = choice is not :select
@@ -364,6 +383,17 @@ fn Translator.begin_offset(edit self, report: fn(Report)) {
   } else {
     @reject(:expected_selector, @token_column, report)
   }
+}
+
+fn Translator.open_brace(edit self, report: fn(Report)) {
+  claim @model() == (old self).model().open_brace()
+
+  if @nesting.depth == max_depth and @state is not :malformed {
+    @reject(:too_deep, @column, report)
+  }
+
+  @nesting.open(@column)
+  @allows_offset = false
 }
 
 fn Translator.close_branch<E>(edit self, write: fn([u8]) fails E, report: fn(Report)) {
@@ -408,9 +438,11 @@ fn Translator.end_line(edit self, line_break: u8, report: fn(Report)) {
   @output.put(line_break)
   counts.add(edit @line, 1)
   @around_character = :text
+  @around_placeholder = :text
   @column = 1
   @awaited = columns.nothing
   @token_column = 1
+  @tag_column = 1
   @word = keywords.empty
   @allows_offset = false
 }

@@ -17,8 +17,10 @@ fn translated(input: Str, has_markup: Bool = false) -> Text? {
   if outcome.reports.is_empty() { outcome.catalog.into_text() } else { none }
 }
 
-fn reported(input: [u8]) -> Text {
-  run(input).reports.map(report => "{report.line}:{report.column} {report.problem.name}").join(", ")
+fn reported(input: [u8], has_markup: Bool = false) -> Text {
+  run(input, has_markup).reports
+    .map(report => "{report.line}:{report.column} {report.problem.name}")
+    .join(", ")
 }
 
 test "a message is accented, padded and bracketed" {
@@ -193,6 +195,30 @@ test "an entity's name has at most 31 characters" {
   }
 }
 
+test "a tag is kept and isn't visible, and any other angle bracket is text" {
+  expect with_markup("b = a < b <3 <") == "b = [å < ƀ <3 <~~~~~~~ ~~]"
+  expect with_markup("k=<<b>a</>&a<i &a;><é>") == "k=[<<b>å</>&å<i &a;><é>~~~~~~~]"
+  expect with_markup(`k=<a {d,date,">}\}>it's`) == `k=[<a {d,date,">}\}>îţ'š~~~~]`
+}
+
+fn reported_with_markup(input: [u8]) -> Text { reported(input, has_markup: true) }
+
+test reported_with_markup {
+  `k=é<b`                         => "1:4 unclosed_tag"
+  `k=<b é\n{d,date}`              => "1:3 unclosed_tag"
+  `k=<b "}">`                     => "1:3 unclosed_tag"
+  `k=<b>a<i '>`                   => "1:7 unclosed_tag"
+  `k={n,plural,other{<b`          => "1:19 unclosed_tag, 1:3 unclosed_brace, 1:18 unclosed_brace"
+  `k=<b {name`                    => "1:6 unclosed_brace"
+  `k=<b {a>}>`                    => "1:8 expected_name_end"
+  `k=<b \q>`                      => "1:6 bad_escape"
+  concat(["k=<b ", [0xE9], ">"])  => "1:6 not_utf8"
+  `k=<b '{n, plural, other {}}'>` => "1:11 choice_in_tag"
+  `k=<b {a}>{n,plural,other{}}`   => ""
+  nested(32, `<b>`)               => ""
+  nested(32, `<b{a}>`)            => "1:517 too_deep"
+}
+
 fn nested(plurals: Size, inside: Str) -> Text {
   "k=" + `{n,plural,other{`.repeat(plurals) + inside + `}}`.repeat(plurals)
 }
@@ -212,6 +238,7 @@ test "braces beyond the stack still pair up, and the next message is whole" {
 const sample: Text = "\u{FEFF} # \{é\r\n"
   + `a.b = H#é€😀\n\u00aF{ x }{n , plural , =10 {# a} one{{m,plural,other{b}}}other {} }`
   + `&a;&#10;{n,plural,other{&#x}}`
+  + `<a é\n{x}b="'>é\u00aF{d,time,"é}"c='">é\t{x}'>d</>< `
   + `{x,number}{d, date , ¤y#}`
   + `{g,select,f-1{#{n,selectordinal,offset:10 other{{h,select,other{#}}}=2{}}}other{}}`
   + "\u{800}\u{D7FF}\u{40000}\u{10FFFF}\r}\\\{\nz=z"
@@ -292,6 +319,8 @@ table Fragment | text: Str {
   entity       | "&amp;"
   ampersand    | "&"
   semicolon    | ";"
+  tag          | `<a href="{url}" title='é > \n'>`
+  less_than    | "< "
 }
 
 type Kind = plural | selectordinal | select
