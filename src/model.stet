@@ -340,7 +340,8 @@ pub proof fn reads_kept_run(model: Model, run: [u8]) {
 }
 
 pub proof fn reads_accented_run(model: Model, run: [u8]) {
-  require model.state is :text, every byte in run { State.text.step(byte).action is :accent }
+  require model.state is :text and model.held == []
+  require every byte in run { syntax.is_only_accented(byte, model.has_markup) }
   claim model.read_all(run)
     == model.write(accents.accented(run)).pass_ascii(run.size).lengthen(run.size)
 

@@ -288,13 +288,14 @@ fn Translator.keep_run(edit self, input: [u8]) -> Size {
 }
 
 fn Translator.accent_run(edit self, input: [u8]) -> Size {
-  proved require @state is :text and @output.room() >= max_action_bytes
+  proved require @state is :text and @held.bytes() == [] and @output.room() >= max_action_bytes
   proved require input.size > 0 and @state.step(input[0]).action is :accent
   claim 0 < result <= input.size
   claim @model().read_all(input[result..]) == (old self).model().read_all(input)
   claim if (old self).model().is_sound() { @model().is_sound() }
 
-  taken = @output.accent_while(input, byte => State.text.step(byte).action is :accent)
+  has_markup = @has_markup
+  taken = @output.accent_while(input, byte => syntax.is_only_accented(byte, has_markup))
   proof model.reads_accented_run((old self).model(), input[..taken])
   proof model.reads_in_two((old self).model(), input, taken)
   proof model.reading_keeps_it_sound((old self).model(), input[..taken])
