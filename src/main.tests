@@ -143,30 +143,34 @@ test "problems that were found are still reported if the output is lost" with sc
   })
 }
 
+type IsReported = no | yes | with_markup
+
 // Each of these makes one part of a catalog long, by repeating it.
-table Stretch  | start: Str             | repeated: Str        | end: Str    | is_reported: Bool {
-  key          | "k"                    | "a"                  | "="         | false
-  blanks       | "k="                   | " "                  | "a"         | false
-  comment      | "#"                    | `é{`                 | ""          | false
-  text         | "k="                   | `a€\n`               | ""          | false
-  name         | `k={`                  | "a"                  | "}"         | false
-  placeholders | "k="                   | `{a}`                | ""          | false
-  selector     | `k={n,plural,other{}=` | "1"                  | `{}}`       | false
-  branches     | `k={n,plural,`         | `=1{a}other{#}`      | "}"         | false
-  plurals      | "k="                   | `{n,plural,other{}}` | ""          | false
-  select_name  | `k={g,select,other{}`  | "a"                  | `{}}`       | false
-  tag          | "k=<a "                | `b="é{c}"`           | ">"         | false
-  tags         | "k="                   | "<b>a<"              | ""          | false
-  entities     | "k="                   | "&amp;&a"            | ""          | false
-  not_entity   | "k=&#"                 | "a"                  | ";"         | false
-  style        | `k={d,date,`           | "y€"                 | "}"         | false
-  open_style   | `k={d,date,`           | "y€"                 | ""          | true
-  offset       | `k={n,plural,offset:`  | "1"                  | ` other{}}` | false
-  messages     | ""                     | "k=a\n"              | ""          | false
-  not_keyword  | `k={n,`                | "a"                  | "}"         | true
-  malformed    | "="                    | `a\{{}`              | ""          | true
-  open_braces  | "k="                   | `{`                  | ""          | true
-  reports      | ""                     | "k=\{a\n"            | ""          | true
+table Stretch  | start: Str             | repeated: Str        | end: Str    | is_reported: IsReported {
+  key          | "k"                    | "a"                  | "="         | :no
+  blanks       | "k="                   | " "                  | "a"         | :no
+  comment      | "#"                    | `é{`                 | ""          | :no
+  text         | "k="                   | `a€\n`               | ""          | :no
+  name         | `k={`                  | "a"                  | "}"         | :no
+  placeholders | "k="                   | `{a}`                | ""          | :no
+  selector     | `k={n,plural,other{}=` | "1"                  | `{}}`       | :no
+  branches     | `k={n,plural,`         | `=1{a}other{#}`      | "}"         | :no
+  plurals      | "k="                   | `{n,plural,other{}}` | ""          | :no
+  select_name  | `k={g,select,other{}`  | "a"                  | `{}}`       | :no
+  tag          | "k=<a "                | `b="é{c}"`           | ">"         | :no
+  tags         | "k="                   | "<b>a<"              | ""          | :no
+  entities     | "k="                   | "&amp;&a"            | ""          | :no
+  not_entity   | "k=&#"                 | "a"                  | ";"         | :no
+  style        | `k={d,date,`           | "y€"                 | "}"         | :no
+  open_style   | `k={d,date,`           | "y€"                 | ""          | :yes
+  offset       | `k={n,plural,offset:`  | "1"                  | ` other{}}` | :no
+  messages     | ""                     | "k=a\n"              | ""          | :no
+  not_keyword  | `k={n,`                | "a"                  | "}"         | :yes
+  malformed    | "="                    | `a\{{}`              | ""          | :yes
+  open_braces  | "k="                   | `{`                  | ""          | :yes
+  reports      | ""                     | "k=\{a\n"            | ""          | :yes
+  open_tag     | "k=<a"                 | " é"                 | ""          | :with_markup
+  open_quote   | "k=<a '"               | "a>"                 | ""          | :with_markup
 }
 
 // Standard input that's made up as it's read, so that it takes no memory.
@@ -231,7 +235,8 @@ test "any part of a catalog can be 2 MB long, in 512 KB of memory" {
       reporter.has_reported
     })
 
-    expect has_reported == stretch.is_reported
+    expect has_reported
+      == (stretch.is_reported is :yes or (stretch.is_reported is :with_markup and has_markup))
     expect Stdout.bytes >= repeats * stretch.repeated.size
     if stretch is :reports { expect Stderr.lines == repeats }
   }

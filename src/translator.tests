@@ -1,3 +1,4 @@
+import random
 import tasks
 import ./plain { Outcome }
 
@@ -356,6 +357,46 @@ test "a message that has lost a closing brace is reported" (parts: List<Part>, c
   outcome = run(input, has_markup)
   expect outcome == plain.translate(input, has_markup)
   expect outcome.reports.count(report => report.problem is :unclosed_brace) == 1
+}
+
+const tokens: List<Text> = [
+  `{n,plural,`,
+  `{n,select,`,
+  `{n,selectordinal,`,
+  `{n,date`,
+  `{n}`,
+  `other{`,
+  `=1{`,
+  "offset:",
+  `{`,
+  "}",
+  "}}",
+  "<",
+  "<a",
+  ">",
+  `"`,
+  "'",
+  "&",
+  "#",
+  ";",
+  ",",
+  " ",
+  "1",
+  "a",
+  "é",
+  `\`,
+  "\nk=",
+]
+
+test "pieces of syntax in any order give the plain version's result" (seed: u64) {
+  var rng = random.new(seed), input = ""
+  for _ in 0..200 {
+    input.add(["\nk=", "\nk=\{n,plural,", "\nk=\{n,plural,other\{"][rng.below(3)])
+    for _ in 0..rng.below(12) { input.add(tokens[rng.below(tokens.size)]) }
+  }
+
+  has_markup = each(false, true)
+  expect run(input, has_markup, 1 + rng.below(40)) == plain.translate(input, has_markup)
 }
 
 test "no damage reaches the following message" (

@@ -6,8 +6,9 @@ set -eu
 repeat() { yes "$1" | head -n "$2" | tr -d '\n'; }
 
 # Translates what the function $1 prints, and expects what $2 prints, and the exit code $3.
+# $4 may be an option.
 check() {
-  actual=$("$1" | { code=0; "$PROGRAM" 2> err || code=$?; echo "$code" > code; } | cksum)
+  actual=$("$1" | { code=0; "$PROGRAM" ${4-} 2> err || code=$?; echo "$code" > code; } | cksum)
   [ "$actual" = "$("$2" | cksum)" ] || { echo "$1: wrong output"; exit 1; }
   [ "$(cat code)" = "$3" ] || { echo "$1: expected exit code $3, but got $(cat code)"; exit 1; }
 }
@@ -26,6 +27,23 @@ name() { repeat 0123456789 1000000; }
 long_names() { name; printf '={'; name; printf ',plural,='; name; echo '{}other{}}'; }
 long_names_translated() { name; printf '=[{'; name; printf ',plural,='; name; echo '{}other{}}]'; }
 check long_names long_names_translated 0
+
+long_rich() { printf 'k={d,date,'; name; printf '}{n,plural,offset:'; name; printf ' other{}}'; }
+long_rich_translated() { printf 'k=['; long_rich | tail -c +3; printf ']'; }
+check long_rich long_rich_translated 0
+
+# Each line but the last is cut short, in a tag, a quote, a style or what might have been an entity.
+unfinished() {
+  for start in '<a ' '<a b="' '{d,date,' '&#'; do printf 'k=%s' "$start"; name; echo; done
+  echo 'k="x">;'
+}
+unfinished_translated() {
+  for start in '<a ' '<a b="' '{d,date,'; do printf 'k=[%s' "$start"; name; echo; done
+  printf 'k=[&#'; name; repeat '~~~~~~~ ' 375000; echo '~]'
+  echo 'k=["ẋ">;~~~~~]'
+}
+check unfinished unfinished_translated 1 --markup
+printf -- "-:%s:3: this '%s' is never closed\n" 1 '<' 2 '<' 3 '{' | cmp - err
 
 # The second brace isn't a name, and the stack knows where the first 64 opened.
 open_braces() { printf 'a='; repeat '{{{{{{{{{{' 1000000; printf '\nb=x\n'; }
