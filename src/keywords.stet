@@ -45,16 +45,26 @@ pub spec fn Word.followed_by_all(self, bytes: [u8]) -> Word {
   @followed_by_all(bytes[..bytes.size - 1]).followed_by(last)
 }
 
-// Keeping only eight bytes never makes one word pass for another.
+// Keeping only 16 bytes never makes one word pass for another.
 pub proof fn recognizes_whole_words(word: [u8]) {
   require every byte in word { byte != 0 }
 
   spec found = empty.followed_by_all(word)
-  claim (found == plural) == (word == "plural".bytes)
+  claim (found.choice() is some(:plural)) == (word == "plural".bytes)
+  claim (found.choice() is some(:ordinal)) == (word == "selectordinal".bytes)
+  claim (found.choice() is some(:select)) == (word == "select".bytes)
+  claim found.is_format() == grammar.is_format(word)
+  claim (found == offset) == (word == "offset".bytes)
   claim (found == other) == (word == "other".bytes)
   claim found.is_category() == grammar.is_category(word)
 
   matches_only_itself(word, "plural")
+  matches_only_itself(word, "selectordinal")
+  matches_only_itself(word, "select")
+  matches_only_itself(word, "number")
+  matches_only_itself(word, "date")
+  matches_only_itself(word, "time")
+  matches_only_itself(word, "offset")
   matches_only_itself(word, "other")
   matches_only_itself(word, "zero")
   matches_only_itself(word, "one")
@@ -64,26 +74,61 @@ pub proof fn recognizes_whole_words(word: [u8]) {
 }
 
 proof fn matches_only_itself(word: [u8], keyword: [u8]) {
-  require keyword.size < 8, every byte in word + keyword { byte != 0 }
+  require keyword.size < 16, every byte in word + keyword { byte != 0 }
   claim (empty.followed_by_all(word) == empty.followed_by_all(keyword)) == (word == keyword)
 
-  ends_alike(word, keyword, 8)
+  if empty.followed_by_all(word) == empty.followed_by_all(keyword) {
+    prove every back in 0..16 { from_end(word, back) == from_end(keyword, back) } by {
+      holds_last_bytes(word, back)
+      holds_last_bytes(keyword, back)
+    }
+
+    ends_alike(word, keyword)
+  }
 }
 
-// If a word's last `count` bytes are those of a shorter keyword, it's that keyword.
-proof fn ends_alike(a: [u8], b: [u8], count: Int) {
-  require b.size < count <= 8, every byte in a { byte != 0 }, every byte in b { byte != 0 }
+// The byte that has `back` bytes after it, or zero if there's none.
+spec fn from_end(bytes: [u8], back: Int) -> u8 { bytes.get(bytes.size - 1 - back) else 0 }
 
-  spec limit = 1 << (8 * count)
-  claim if empty.followed_by_all(a).last_bytes % limit
-      == empty.followed_by_all(b).last_bytes % limit {
-    a == b
+spec fn Word.from_end(self, back: Int) -> u8 {
+  require 0 <= back < 16
+
+  if back < 8 {
+    u8.wrap(@last_bytes >> (8 * back))
+  } else {
+    u8.wrap(@earlier_bytes >> (8 * (back - 8)))
   }
+}
 
-  if a.size > 0 and b.size > 0 { ends_alike(a[..a.size - 1], b[..b.size - 1], count - 1) }
+proof fn moves_bytes_back(word: Word, byte: u8, back: Int) {
+  require 0 <= back < 16
+  claim word.followed_by(byte).from_end(back)
+    == if back == 0 { byte } else { word.from_end(back - 1) }
 
-  // With a constant for `limit`, this proof is quicker.
-  cases count
+  cases back
+}
+
+proof fn holds_last_bytes(word: [u8], back: Int) {
+  require 0 <= back < 16
+  claim empty.followed_by_all(word).from_end(back) == from_end(word, back)
+
+  if word.last() is some(last) {
+    start = word[..word.size - 1]
+    moves_bytes_back(empty.followed_by_all(start), last, back)
+    if back > 0 { holds_last_bytes(start, back - 1) }
+  }
+}
+
+proof fn ends_alike(a: [u8], b: [u8]) {
+  require every byte in a { byte != 0 }, every byte in b { byte != 0 }
+  require every back in 0..b.size + 1 { from_end(a, back) == from_end(b, back) }
+  claim a == b
+
+  prove from_end(a, min(a.size, b.size)) == from_end(b, min(a.size, b.size))
+  prove a.size == b.size
+  prove every i in 0..b.size { a[i] == b[i] } by {
+    prove from_end(a, b.size - 1 - i) == from_end(b, b.size - 1 - i)
+  }
 }
 
 test "only a whole keyword is recognized" {

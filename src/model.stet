@@ -105,18 +105,24 @@ pub spec fn Model.finish(self) -> Outcome {
 }
 
 pub spec fn Model.read_all(self, input: [u8]) -> Model {
+  claim result.has_markup == @has_markup
+
   if input.size == 0 { self } else { @read(input[0]).read_all(input[1..]) }
 }
 
 pub spec fn Model.read(self, byte: u8) -> Model {
   decreases @state.most_leaves()
+  claim result.has_markup == @has_markup
 
   if @state.step(byte).action.leaves_byte() { @act(byte).read(byte) } else { @act(byte) }
 }
 
 // Takes one step of the state table.
 pub spec fn Model.act(self, byte: u8) -> Model {
-  claim result.state == @state.step(byte).next or result.state is :malformed
+  claim result.has_markup == @has_markup
+  claim if @state.step(byte).action.leaves_byte() {
+    result.state.most_leaves() < @state.most_leaves()
+  }
 
   step = @state.step(byte)
   next = Model { ..self, state: step.next }

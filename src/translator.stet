@@ -8,7 +8,7 @@ import ./model { Model }
 import ./nesting { Nesting, Scope, max_depth }
 import ./output { Output }
 import ./problems { Problem, Report }
-import ./syntax { State }
+import ./syntax { State, Step }
 
 // The most that one action writes, apart from padding and what was held.
 const max_action_bytes = 4
@@ -124,142 +124,156 @@ fn Translator.scan<E>(edit self, input: [u8], write: fn([u8]) fails E, report: f
 
     proof model.reads_by_steps(@model(), input[at..])
     proof model.act_keeps_it_sound(@model(), input[at])
-    spec expected = @model().act(input[at])
 
     byte = input[at]
-    from = @state
-    step = from.step(byte)
-    @state = step.next
+    step = @state.step(byte)
     @output.make_room(max_action_bytes, write)
+    if step.action is :accent {
+      at += @accent_run(input[at..])
+    } else {
+      at += @act(step, byte, write, report)
+      if step.action is :keep { at += @keep_run(input[at..]) }
+    }
+  }
+}
 
-    // An action ends with `continue` if it leaves the byte, or has already moved past it.
-    match step.action {
-      :leave => continue
-      :keep => {
-        @keep(byte)
-        prove @model() == expected
-        at += @keep_run(input[at + 1..])
-      }
-      :keep_margin => {
-        @output.put(byte)
-        @column = 1
-        @awaited = columns.nothing
-      }
-      :accent => {
-        at += @accent_run(input[at..])
-        continue
-      }
-      :begin_token => @begin_token(byte)
-      :begin_character => {
-        @begin_token(byte)
-        @around_character = from
-        if from is :text { @lengthen(1) }
-      }
-      :end_character => {
-        @keep(byte)
-        @state = @around_character
-      }
-      :number_sign => {
-        @keep(byte)
-        if not @nesting.innermost.has_count { @lengthen(1) }
-      }
-      :hold => @hold(byte, write)
-      :release => {
-        @release(write)
-        continue
-      }
-      :end_entity => {
-        @copy_held(write)
-        @keep(byte)
-        @lengthen(1)
-      }
-      :begin_tag => {
-        @tag_column = @column - 1
-        @copy_held(write)
-        @keep(byte)
-      }
-      :begin_word => {
-        @begin_token(byte)
-        @word = keywords.empty.followed_by(byte)
-      }
-      :extend_word => {
-        @keep(byte)
-        @word = @word.followed_by(byte)
-      }
-      :end_kind => {
-        @end_kind(report)
-        continue
-      }
-      :end_category => {
-        @end_category(report)
-        continue
-      }
-      :begin_offset => {
-        @begin_offset(report)
-        @keep(byte)
-      }
-      :begin_number => {
-        @begin_token(byte)
-        if @nesting.innermost.choice is some(:select) {
-          @reject(:expected_selector, @token_column, report)
-        }
-      }
-      :open_brace => {
-        @open_brace(report)
-        @keep(byte)
-      }
-      :close_brace => {
-        if @nesting.depth > 0 { @nesting.close() }
-        @keep(byte)
-      }
-      :open_placeholder => {
-        @around_placeholder = from
-        @open_brace(report)
-        @keep(byte)
-      }
-      :close_placeholder => {
-        @nesting.close()
-        @keep(byte)
-        @state = @around_placeholder
-      }
-      :close_branch => {
-        @close_branch(write, report)
-        @keep(byte)
-      }
-      :close_choice => {
-        @close_choice(report)
-        @keep(byte)
-      }
-      :begin_message => {
-        @output.put('[')
-        continue
-      }
-      :end_message => {
-        if @nesting.depth == 0 {
-          @pad(write)
-          @output.put(']')
-        }
+// Takes one step of the state table, and returns how many bytes that took.
+inline fn Translator.act<E>(
+  edit self,
+  step: Step,
+  byte: u8,
+  write: fn([u8]) fails E,
+  report: fn(Report),
+) -> Size {
+  proved require @model().is_sound() and @output.room() >= max_action_bytes
+  proved require step == @state.step(byte) and step.action is not :accent
+  claim never panics except [counts.add]
+  claim if succeeds { @model() == (old self).model().act(byte) }
+  claim if succeeds { result == Int(not step.action.leaves_byte()) }
+  claim if succeeds and result > 0 and byte == '\n' {
+    @state is :line_start and @output.room() < output.capacity
+  }
 
-        @end_line(byte, report)
-      }
-      :end_line => @end_line(byte, report)
-      :reject(problem) => {
-        @reject(problem, @column, report)
-        continue
-      }
-      :reject_token(problem) => {
-        @reject(problem, @token_column, report)
-        continue
-      }
-      :reject_tag => {
-        @reject(:unclosed_tag, @tag_column, report)
-        continue
+  from = @state
+  @state = step.next
+  match step.action {
+    :leave => return 0
+    :keep => @keep(byte)
+    :keep_margin => {
+      @output.put(byte)
+      @column = 1
+      @awaited = columns.nothing
+    }
+    :accent => never
+    :begin_token => @begin_token(byte)
+    :begin_character => {
+      @begin_token(byte)
+      @around_character = from
+      if from is :text { @lengthen(1) }
+    }
+    :end_character => {
+      @keep(byte)
+      @state = @around_character
+    }
+    :number_sign => {
+      @keep(byte)
+      if not @nesting.innermost.has_count { @lengthen(1) }
+    }
+    :hold => @hold(byte, write)
+    :release => {
+      @release(write)
+      return 0
+    }
+    :end_entity => {
+      @copy_held(write)
+      @keep(byte)
+      @lengthen(1)
+    }
+    :begin_tag => {
+      @tag_column = @column - 1
+      @copy_held(write)
+      @keep(byte)
+    }
+    :begin_word => {
+      @begin_token(byte)
+      @word = keywords.empty.followed_by(byte)
+    }
+    :extend_word => {
+      @keep(byte)
+      @word = @word.followed_by(byte)
+    }
+    :end_kind => {
+      @end_kind(report)
+      return 0
+    }
+    :end_category => {
+      @end_category(report)
+      return 0
+    }
+    :begin_offset => {
+      @begin_offset(report)
+      @keep(byte)
+    }
+    :begin_number => {
+      @begin_token(byte)
+      if @nesting.innermost.choice is some(:select) {
+        @reject(:expected_selector, @token_column, report)
       }
     }
+    :open_brace => {
+      @open_brace(report)
+      @keep(byte)
+    }
+    :close_brace => {
+      if @nesting.depth > 0 { @nesting.close() }
+      @keep(byte)
+    }
+    :open_placeholder => {
+      @around_placeholder = from
+      @open_brace(report)
+      @keep(byte)
+    }
+    :close_placeholder => {
+      @nesting.close()
+      @keep(byte)
+      @state = @around_placeholder
+    }
+    :close_branch => {
+      @close_branch(write, report)
+      @keep(byte)
+    }
+    :close_choice => {
+      @close_choice(report)
+      @keep(byte)
+    }
+    :begin_message => {
+      @output.put('[')
+      return 0
+    }
+    :end_message => {
+      if @nesting.depth == 0 {
+        @pad(write)
+        @output.put(']')
+      }
 
-    prove step.action is :keep or @model() == expected
-    at += 1
+      @end_line(byte, report)
+    }
+    :end_line => @end_line(byte, report)
+    :reject(problem) => {
+      @reject(problem, @column, report)
+      return 0
+    }
+    :reject_token(problem) => {
+      @reject(problem, @token_column, report)
+      return 0
+    }
+    :reject_tag => {
+      @reject(:unclosed_tag, @tag_column, report)
+      return 0
+    }
   }
+
+  1
 }
 
 fn Translator.keep(edit self, byte: u8) {
@@ -445,6 +459,7 @@ fn Translator.end_line(edit self, line_break: u8, report: fn(Report)) {
   @token_column = 1
   @tag_column = 1
   @word = keywords.empty
+  @held.clear()
   @allows_offset = false
 }
 

@@ -102,7 +102,7 @@ pub proof fn output_is_never_taken_back(has_markup: Bool, start: [u8], rest: [u8
 spec fn is_escaping(state: State) -> Bool { state is :escape | :malformed_escape }
 
 spec fn is_in_message(state: State) -> Bool {
-  state is :before_message or state.place() is :text | :argument
+  state is :before_message or state.place() is :text | :held | :tag | :character | :argument
 }
 
 spec fn awaited_by(start: [u8]) -> Awaited {
@@ -148,7 +148,7 @@ proof fn read_follows(current: Model, start: [u8], byte: u8) {
 }
 
 proof fn read_moves_on(current: Model, byte: u8) {
-  require not is_line_break(byte)
+  require current.is_sound(), not is_line_break(byte)
   decreases current.state.most_leaves()
 
   spec next = current.read(byte)
@@ -163,11 +163,12 @@ proof fn read_moves_on(current: Model, byte: u8) {
   claim next.state.place() is :malformed
     or (next.reports == current.reports and current.state.place() is not :malformed)
 
+  model.act_keeps_it_sound(current, byte)
   if current.state.step(byte).action.leaves_byte() { read_moves_on(current.act(byte), byte) }
 }
 
 proof fn read_changes_state(current: Model, byte: u8) {
-  require not is_line_break(byte), current.state is not :after_cr
+  require current.is_sound(), not is_line_break(byte), current.state is not :after_cr
   decreases current.state.most_leaves()
 
   spec (from, to) = (current.state, current.read(byte).state)
@@ -180,6 +181,7 @@ proof fn read_changes_state(current: Model, byte: u8) {
   claim to is :comment or is_escaping(to) == (byte == '\\' and not is_escaping(from))
   claim if is_in_message(to) { is_in_message(from) or byte == '=' }
 
+  model.act_keeps_it_sound(current, byte)
   if from.step(byte).action.leaves_byte() { read_changes_state(current.act(byte), byte) }
 }
 
@@ -230,7 +232,7 @@ proof fn read_copies(current: Model, byte: u8) {
 
   decreases state.most_leaves()
 
-  claim if state is :escape or (state is not :before_message and state.place() is not :text) {
+  claim if state is not :before_message and state.place() is not :text | :held {
     current.read(byte).catalog == current.catalog + [byte]
   }
 
@@ -240,7 +242,7 @@ proof fn read_copies(current: Model, byte: u8) {
 proof fn read_appends(current: Model, byte: u8) {
   decreases current.state.most_leaves()
   claim current.catalog.is_prefix_of(current.read(byte).catalog)
-  claim current.catalog.size < current.read(byte).catalog.size
+  claim if byte == '\n' { current.catalog.size < current.read(byte).catalog.size }
 
   if current.state.step(byte).action.leaves_byte() { read_appends(current.act(byte), byte) }
 }

@@ -70,6 +70,10 @@ pub spec fn is_category(word: [u8]) -> Bool {
     or word == "other".bytes
 }
 
+pub spec fn is_format(word: [u8]) -> Bool {
+  word == "number".bytes or word == "date".bytes or word == "time".bytes
+}
+
 pub spec fn Spaced.is_selector(self) -> Bool {
   is_number = @word.size > 1 and @word[0] == '=' and every byte in @word[1..] { byte.is_digit() }
   @has_only_blanks() and (is_category(@word) or is_number)

@@ -121,6 +121,7 @@ proof fn breaks_are_alike(before: Model) {
 }
 
 proof fn read_counts_lines(before: Model, byte: u8) {
+  require before.is_sound()
   decreases before.state.most_leaves()
 
   spec after = before.read(byte)
@@ -129,6 +130,7 @@ proof fn read_counts_lines(before: Model, byte: u8) {
   claim after.line
     == before.line + Int(byte == '\r' or (byte == '\n' and before.state is not :after_cr))
 
+  model.act_keeps_it_sound(before, byte)
   if before.state.step(byte).action.leaves_byte() { read_counts_lines(before.act(byte), byte) }
 }
 
@@ -142,6 +144,7 @@ proof fn counts_lines(has_markup: Bool, input: [u8]) {
     before = input[..input.size - 1]
     counts_lines(has_markup, before)
     model.reads_last(fresh(has_markup), input)
+    model.reading_keeps_it_sound(fresh(has_markup), before)
     read_counts_lines(fresh(has_markup).read_all(before), last)
   }
 }
