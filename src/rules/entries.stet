@@ -7,13 +7,13 @@ import /src/output
 import /src/syntax { State }
 import ./braces { byte_order_mark }
 import ./grammar {
-  Branch, Entry, Part, Spaced, characters, has_other, is_blank, is_category, is_name_byte, padded,
-  source_of, source_of_branches, visible_length,
+  Branch, Entry, Head, Part, Spaced, characters, has_other, is_blank, is_category, is_name_byte,
+  padded, source_of, source_of_branches, source_of_offset, source_of_style, visible_length,
 }
 import ./lines { is_line_break }
 
 pub proof fn entries_are_translated(has_markup: Bool, mark: [u8], entry: Entry) {
-  require mark == [] or mark == byte_order_mark, entry.is_well_formed()
+  require mark == [] or mark == byte_order_mark, entry.is_well_formed(), not has_markup
   claim translate(has_markup, mark + entry.source())
     == Outcome { catalog: mark + entry.translated().source(), reports: [] }
 
@@ -31,9 +31,10 @@ pub proof fn entries_are_translated(has_markup: Bool, mark: [u8], entry: Entry) 
   reads_parts(opened, entry.message)
   source_of_padded(entry.message, false)
   padding = output.filler(growth.promised(visible_length(entry.message, false)))
-  prove source_of(entry.translated().message) == ['['] + accented(entry.message) + padding + [']']
+  prove source_of(entry.translated().message)
+    == ['['] + accented(entry.message, false) + padding + [']']
   prove opened.read_all(message).read('\n').catalog
-    == head + ['['] + accented(entry.message) + padding + [']', '\n']
+    == head + ['['] + accented(entry.message, false) + padding + [']', '\n']
 }
 
 // A blank line or a comment is copied, and never reported.
@@ -61,21 +62,33 @@ pub proof fn comments_are_copied(has_markup: Bool, mark: [u8], indent: [u8], com
 
 // The model wrote these bytes, and reported nothing.
 spec fn wrote(from: Model, to: Model, bytes: [u8]) -> Bool {
-  to.catalog == from.catalog + bytes and to.reports == from.reports
+  to.catalog == from.catalog + bytes and to.reports == from.reports and to.held == from.held
 }
 
 // It copies these bytes, and only its place in the syntax changes.
 spec fn copies(from: Model, bytes: [u8]) -> Bool {
-  wrote(from, from.read_all(bytes), bytes) and from.read_all(bytes).nesting == from.nesting
+  to = from.read_all(bytes)
+  wrote(from, to, bytes)
+    and to.nesting == from.nesting
+    and to.around_placeholder == from.around_placeholder
+    and to.allows_offset == from.allows_offset
 }
 
-spec fn is_in_text(current: Model) -> Bool {
-  current.state is :text
+spec fn has_count_in(current: Model) -> Bool { current.nesting.innermost.has_count }
+
+spec fn is_in_text(current: Model) -> Bool { current.state is :text and is_between_parts(current) }
+
+spec fn is_between_parts(current: Model) -> Bool {
+  current.state.is_text_or_tag()
+    and current.held == []
+    and not current.has_markup
     and 0 <= current.nesting.depth <= 64
     and current.nesting.outer.size == current.nesting.depth
 }
 
-spec fn accented(parts: [Part]) -> [u8] { source_of(parts.map(part => part.translated())) }
+spec fn accented(parts: [Part], has_count: Bool) -> [u8] {
+  source_of(parts.map(part => part.translated(has_count)))
+}
 
 proof fn source_of_characters(ascii: [u8]) {
   claim source_of(characters(ascii)) == ascii
@@ -83,9 +96,9 @@ proof fn source_of_characters(ascii: [u8]) {
   if ascii.size > 0 { source_of_characters(ascii[..ascii.size - 1]) }
 }
 
-proof fn source_of_padded(parts: [Part], is_in_branch: Bool) {
-  spec padding = output.filler(growth.promised(visible_length(parts, is_in_branch)))
-  claim source_of(padded(parts, is_in_branch)) == accented(parts) + padding
+proof fn source_of_padded(parts: [Part], has_count: Bool) {
+  spec padding = output.filler(growth.promised(visible_length(parts, has_count)))
+  claim source_of(padded(parts, has_count)) == accented(parts, has_count) + padding
 
   source_of_characters(padding)
 }
@@ -171,29 +184,130 @@ proof fn reads_keyword(from: Model, word: [u8]) {
   }
 }
 
-// From after a plural's first comma to after its second.
-proof fn reads_kind(from: Model, kind: Spaced) {
-  require from.state is :before_kind, kind.has_only_blanks(), kind.word == "plural".bytes
+// Up to the end of the kind's word.
+proof fn reads_to_kind(from: Model, head: Head) {
+  require is_between_parts(from),
+    from.nesting.depth < 64,
+    head.is_well_formed(),
+    head.kind.is_name()
 
-  spec to = from.read_all(kind.source()).read(',')
-  claim wrote(from, to, kind.source() + [','])
+  spec start = ['{'] + head.name.source() + [','] + head.kind.before + head.kind.word
+  spec to = from.read_all(start)
+  claim wrote(from, to, start) and to.state is :kind and to.around_placeholder == from.state
+  claim to.nesting == from.nesting.open(from.column)
+  claim to.word == keywords.empty.followed_by_all(head.kind.word)
+
+  named = from.read('{').read_all(head.name.source())
+  reads_opening(from)
+  reads_name(from.read('{'), head.name)
+  prove named.read(',') == Model { ..named.keep(','), state: :before_kind }
+  reads_kept_run(named.read(','), head.kind.before)
+  reads_keyword(named.read(',').read_all(head.kind.before), head.kind.word)
+  reads_around(from, [], '{', head.name.source())
+  reads_around(from, ['{'] + head.name.source(), ',', head.kind.before)
+  reads_joined(from, ['{'] + head.name.source() + [','] + head.kind.before, head.kind.word)
+}
+
+proof fn reads_opening(from: Model) {
+  require is_between_parts(from), from.nesting.depth < 64
+
+  spec to = from.read('{')
+  claim wrote(from, to, ['{']) and to.state is :before_name and to.around_placeholder == from.state
+  claim to.nesting == from.nesting.open(from.column)
+}
+
+// The model once it has read a head, and checked its kind.
+spec fn after_head(from: Model, head: Head) -> Model {
+  claim result.has_markup == from.has_markup
+
+  start = ['{'] + head.name.source() + [','] + head.kind.before + head.kind.word
+  Model { ..from.read_all(start), state: :after_kind }.end_kind().read_all(head.kind.after)
+}
+
+proof fn reads_kind(from: Model, head: Head, next: u8) {
+  require is_between_parts(from), from.nesting.depth < 64, head.is_well_formed(), next is ',' | '}'
+  require grammar.is_format(head.kind.word)
+    or (grammar.is_choice(head.kind.word) and from.state is :text)
+
+  spec to = after_head(from, head)
+  spec opened = from.nesting.open(from.column)
+  claim from.read_all(head.source()).read(next) == to.read(next)
+  claim wrote(from, to, head.source()) and to.around_placeholder == from.state
+  claim if grammar.is_format(head.kind.word) {
+    to.state is :after_format and to.nesting == opened
+  } else {
+    to.state is :after_kind
+      and to.allows_offset == not head.is_select()
+      and to.nesting == opened.begin_choice(choice_of(head))
+  }
+
+  start = ['{'] + head.name.source() + [','] + head.kind.before + head.kind.word
+  after = head.kind.after
+  reads_to_kind(from, head)
+  keywords.recognizes_whole_words(head.kind.word)
+  prove head.source() == start + after
+  reads_joined(from, start, after)
+  at_end = from.read_all(start)
+  ended = Model { ..at_end, state: :after_kind }.end_kind()
+  prove at_end.read_all(after).read(next) == ended.read_all(after).read(next) by {
+    if after.size > 0 { prove at_end.read(after[0]) == ended.read(after[0]) }
+  }
+
+  reads_kept_run(ended, after)
+}
+
+spec fn choice_of(head: Head) -> keywords.Choice {
+  if head.is_select() {
+    :select
+  } else if head.kind.word == "plural".bytes {
+    :plural
+  } else {
+    :ordinal
+  }
+}
+
+proof fn reads_offset_word(from: Model) {
+  require from.state is :before_selector, from.allows_offset
+
+  spec to = from.read_all("offset:")
+  claim wrote(from, to, "offset:") and to.nesting == from.nesting and to.state is :before_offset
+
+  reads_keyword(from, "offset")
+  keywords.recognizes_whole_words("offset")
+  prove "offset:".bytes == "offset".bytes + [':']
+  reads_around(from, "offset", ':', [])
+}
+
+proof fn reads_offset_number(from: Model, digits: [u8], blanks: [u8]) {
+  require from.state is :before_offset, grammar.is_number(digits), is_blank(blanks), blanks.size > 0
+
+  spec to = from.read_all(digits).read_all(blanks)
+  claim wrote(from, to, digits + blanks)
     and to.nesting == from.nesting
     and to.state is :before_selector
 
-  reads_spaced(from, kind)
-  reads_kept_run(from, kind.before)
-  reads_keyword(from.read_all(kind.before), kind.word)
-  keywords.recognizes_whole_words(kind.word)
-  at_end = from.read_all(kind.before).read_all(kind.word)
-  ended = Model { ..at_end, state: :after_kind }
-  prove at_end.read_all(kind.after).read(',') == ended.read_all(kind.after).read(',') by {
-    if kind.after.size > 0 {
-      prove at_end.read(kind.after[0]) == ended.read(kind.after[0])
-    }
-  }
-
-  reads_kept_run(ended, kind.after)
+  reads_kept_run(from.read(digits[0]), digits[1..])
+  prove copies(from, digits) and from.read_all(digits).state is :offset
+  reads_kept_run(from.read_all(digits).read(blanks[0]), blanks[1..])
 }
+
+proof fn reads_offset(from: Model, digits: Spaced) {
+  require from.state is :before_selector, from.allows_offset, digits.is_offset()
+
+  spec to = from.read_all(source_of_offset(digits))
+  claim wrote(from, to, source_of_offset(digits))
+  claim to.nesting == from.nesting and to.state is :before_selector
+
+  reads_kept_run(from, digits.before)
+  reads_offset_word(from.read_all(digits.before))
+  start = digits.before + "offset:".bytes
+  reads_joined(from, digits.before, "offset:")
+  reads_offset_number(from.read_all(start), digits.word, digits.after)
+  reads_joined(from, start, digits.word)
+  reads_joined(from, start + digits.word, digits.after)
+}
+
+spec fn is_in_select(current: Model) -> Bool { current.nesting.innermost.choice is some(:select) }
 
 spec fn noting_other(nesting: Nesting, has_other: Bool) -> Nesting {
   Nesting {
@@ -203,7 +317,8 @@ spec fn noting_other(nesting: Nesting, has_other: Bool) -> Nesting {
 }
 
 proof fn reads_selector_word(from: Model, word: [u8]) {
-  require from.state is :before_selector, Spaced { before: [], word, after: [] }.is_selector()
+  require from.state is :before_selector,
+    Spaced { before: [], word, after: [] }.is_selector(is_in_select(from))
 
   spec to = from.read_all(word)
   spec ended = Model {
@@ -217,7 +332,7 @@ proof fn reads_selector_word(from: Model, word: [u8]) {
     if next is ' ' | '\t' | '{' { to.read(next) == ended.read(next) }
   }
 
-  if is_category(word) {
+  if is_in_select(from) or is_category(word) {
     reads_keyword(from, word)
     keywords.recognizes_whole_words(word)
   } else {
@@ -229,19 +344,21 @@ proof fn reads_selector_word(from: Model, word: [u8]) {
 
 // Up to just inside the branch's brace.
 proof fn reads_selector(from: Model, selector: Spaced) {
-  require from.state is :before_selector, from.nesting.depth < 64, selector.is_selector()
+  require from.state is :before_selector,
+    from.nesting.depth < 64,
+    selector.is_selector(is_in_select(from))
 
   spec at_brace = from.read_all(selector.source())
   spec to = at_brace.read('{')
-  spec plural = noting_other(from.nesting, selector.word == "other".bytes)
+  spec choice = noting_other(from.nesting, selector.word == "other".bytes)
   claim wrote(from, to, selector.source() + ['{']) and to.state is :text
-  claim to.nesting == plural.open(to.nesting.innermost.column)
+  claim to.nesting == choice.open(to.nesting.innermost.column)
 
   reads_spaced(from, selector)
   reads_kept_run(from, selector.before)
   reads_selector_word(from.read_all(selector.before), selector.word)
   at_end = from.read_all(selector.before).read_all(selector.word)
-  ended = Model { ..at_end, state: :after_selector, nesting: plural }
+  ended = Model { ..at_end, state: :after_selector, nesting: choice }
   prove to == ended.read_all(selector.after).read('{') by {
     if selector.after.size > 0 {
       prove at_end.read(selector.after[0]) == ended.read(selector.after[0])
@@ -251,8 +368,10 @@ proof fn reads_selector(from: Model, selector: Spaced) {
   reads_kept_run(ended, selector.after)
 }
 
-spec fn is_in_plural(current: Model) -> Bool {
+spec fn is_in_choice(current: Model) -> Bool {
   current.state is :before_selector
+    and current.held == []
+    and not current.has_markup
     and 0 < current.nesting.depth < 64
     and current.nesting.outer.size == current.nesting.depth
 }
@@ -267,28 +386,36 @@ proof fn reads_branch_end(from: Model) {
 }
 
 proof fn reads_branch(from: Model, branch: Branch) {
-  require is_in_plural(from), branch.is_well_formed(from.nesting.depth + 1)
+  require is_in_choice(from), branch.is_well_formed(is_in_select(from), from.nesting.depth + 1)
   decreases (64 - from.nesting.depth, 0, 0)
 
   spec to = from.read_all(branch.source())
-  claim wrote(from, to, branch.translated().source()) and to.state is :before_selector
+  claim wrote(from, to, branch.translated(has_count_in(from)).source())
+    and to.state is :before_selector
   claim to.nesting == noting_other(from.nesting, branch.selector.word == "other".bytes)
 
   inside = from.read_all(branch.selector.source()).read('{')
   reads_selector(from, branch.selector)
   reads_parts(inside, branch.parts)
   reads_branch_end(inside.read_all(source_of(branch.parts)))
-  source_of_padded(branch.parts, true)
+  source_of_padded(branch.parts, has_count_in(from))
   reads_around(from, branch.selector.source(), '{', source_of(branch.parts))
 }
 
 proof fn reads_branches(from: Model, branches: [Branch]) {
-  require is_in_plural(from),
-    every branch in branches { branch.is_well_formed(from.nesting.depth + 1) }
+  require is_in_choice(from),
+    every branch in branches {
+      branch.is_well_formed(is_in_select(from), from.nesting.depth + 1)
+    }
+
   decreases (64 - from.nesting.depth, 1, branches.size)
 
   spec to = from.read_all(source_of_branches(branches))
-  claim wrote(from, to, source_of_branches(branches.map(branch => branch.translated())))
+  claim wrote(
+    from,
+    to,
+    source_of_branches(branches.map(branch => branch.translated(has_count_in(from)))),
+  )
   claim to.state is :before_selector
     and to.nesting == noting_other(from.nesting, has_other(branches))
 
@@ -303,9 +430,9 @@ proof fn reads_branches(from: Model, branches: [Branch]) {
 // The model translates a part, and counts its visible length.
 spec fn translates(from: Model, part: Part) -> Bool {
   to = from.read_all(part.source())
-  wrote(from, to, part.translated().source())
+  wrote(from, to, part.translated(has_count_in(from)).source())
     and to.state is :text
-    and to.nesting == from.lengthen(part.visible_length(from.nesting.depth > 0)).nesting
+    and to.nesting == from.lengthen(part.visible_length(has_count_in(from))).nesting
 }
 
 proof fn reads_character(from: Model, bytes: [u8]) {
@@ -324,35 +451,89 @@ proof fn reads_escape(from: Model, bytes: [u8]) {
   unfold from.read('\\').read_all(bytes) 6
 }
 
-proof fn reads_placeholder(from: Model, name: Spaced) {
-  require is_in_text(from), Part.placeholder(name).is_well_formed(from.nesting.depth)
-  claim translates(from, :placeholder(name))
+// The model copies these bytes, counts nothing, and is back where it was.
+spec fn passes_over(from: Model, bytes: [u8]) -> Bool {
+  to = from.read_all(bytes)
+  wrote(from, to, bytes) and to.state == from.state and to.nesting == from.nesting
+}
 
+proof fn reads_placeholder(from: Model, name: Spaced) {
+  require is_between_parts(from), from.nesting.depth < 64, name.is_name()
+  claim passes_over(from, Part.placeholder(name).source())
+
+  reads_opening(from)
   reads_name(from.read('{'), name)
   reads_around(from, [], '{', name.source())
   reads_joined(from, ['{'] + name.source(), ['}'])
 }
 
-// From a plural's opening brace to after its second comma.
-proof fn reads_plural_start(from: Model, name: Spaced, kind: Spaced) {
-  require from.state is :text, from.nesting.depth < 64, name.is_name()
-  require kind.has_only_blanks(), kind.word == "plural".bytes
+proof fn reads_hidden_utf8(from: Model, bytes: [u8]) {
+  require from.state is :style or from.state.place() is :tag
+  require grammar.is_character(bytes), bytes.size > 1
+  claim copies(from, bytes) and from.read_all(bytes).state == from.state
 
-  spec start = ['{'] + name.source() + [','] + kind.source() + [',']
-  spec to = from.read_all(start)
-  claim wrote(from, to, start) and to.state is :before_selector
-  claim to.nesting == from.nesting.open(from.column)
-
-  named = from.read('{').read_all(name.source())
-  prove from.read('{')
-    == Model { ..from.keep('{'), state: :before_name, nesting: from.nesting.open(from.column) }
-  reads_name(from.read('{'), name)
-  prove named.read(',') == Model { ..named.keep(','), state: :before_kind }
-  reads_kind(named.read(','), kind)
-  reads_around(from, ['{'] + name.source(), ',', kind.source())
+  unfold from.read_all(bytes) 5
 }
 
-proof fn reads_plural_end(from: Model, blanks: [u8]) {
+proof fn reads_style(from: Model, style: [Part]) {
+  require from.state is :style, grammar.is_style(style)
+  claim copies(from, source_of(style)) and from.read_all(source_of(style)).state is :style
+
+  if style.last() is some(last) {
+    earlier = style[..style.size - 1]
+    so_far = from.read_all(source_of(earlier))
+    reads_style(from, earlier)
+    if last.source().size > 1 {
+      reads_hidden_utf8(so_far, last.source())
+    } else {
+      reads_kept_run(so_far, last.source())
+    }
+
+    reads_joined(from, source_of(earlier), last.source())
+  }
+}
+
+proof fn reads_formatted(from: Model, head: Head, style: List<Part>?) {
+  spec part = Part.formatted(head, style)
+
+  require is_between_parts(from), part.is_well_formed(from.nesting.depth)
+
+  claim passes_over(from, part.source())
+
+  if style is some(parts) {
+    reads_kind(from, head, ',')
+    ended = after_head(from, head)
+    prove ended.read(',') == Model { ..ended.keep(','), state: :style }
+    reads_style(ended.read(','), parts)
+    reads_around(from, head.source(), ',', source_of(parts))
+    reads_around(from, head.source() + [','] + source_of(parts), '}', [])
+  } else {
+    reads_kind(from, head, '}')
+    reads_around(from, head.source(), '}', [])
+  }
+}
+
+// From a choice's opening brace to its first selector.
+proof fn reads_choice_start(from: Model, head: Head, offset: Spaced?) {
+  require is_in_text(from),
+    from.nesting.depth < 64,
+    head.is_well_formed(),
+    grammar.is_choice(head.kind.word)
+  require if offset is some(digits) { digits.is_offset() and not head.is_select() }
+
+  spec start = head.source() + [','] + source_of_offset(offset)
+  spec to = from.read_all(start)
+  claim wrote(from, to, start) and to.state is :before_selector
+  claim to.nesting == from.nesting.open(from.column).begin_choice(choice_of(head))
+
+  reads_kind(from, head, ',')
+  ended = after_head(from, head)
+  prove ended.read(',') == Model { ..ended.keep(','), state: :before_selector }
+  if offset is some(digits) { reads_offset(ended.read(','), digits) }
+  reads_around(from, head.source(), ',', source_of_offset(offset))
+}
+
+proof fn reads_choice_end(from: Model, blanks: [u8]) {
   require from.state is :before_selector, from.nesting.innermost.has_other, is_blank(blanks)
 
   spec to = from.read_all(blanks + ['}'])
@@ -362,19 +543,19 @@ proof fn reads_plural_end(from: Model, blanks: [u8]) {
   reads_around(from, blanks, '}', [])
 }
 
-proof fn reads_plural(from: Model, name: Spaced, kind: Spaced, branches: [Branch], blanks: [u8]) {
-  spec plural = Part.plural(name, kind, branches, blanks)
+proof fn reads_choice(from: Model, head: Head, offset: Spaced?, branches: [Branch], blanks: [u8]) {
+  spec choice = Part.choice(head, offset, branches, blanks)
 
-  require is_in_text(from), plural.is_well_formed(from.nesting.depth)
+  require is_in_text(from), choice.is_well_formed(from.nesting.depth)
   decreases (64 - from.nesting.depth, 0, 0)
 
-  claim translates(from, plural)
+  claim translates(from, choice)
 
-  start = ['{'] + name.source() + [','] + kind.source() + [',']
+  start = head.source() + [','] + source_of_offset(offset)
   middle = source_of_branches(branches)
-  reads_plural_start(from, name, kind)
+  reads_choice_start(from, head, offset)
   reads_branches(from.read_all(start), branches)
-  reads_plural_end(from.read_all(start).read_all(middle), blanks)
+  reads_choice_end(from.read_all(start).read_all(middle), blanks)
   reads_joined(from, start, middle)
   reads_joined(from, start + middle, blanks + ['}'])
 }
@@ -387,8 +568,9 @@ proof fn reads_part(from: Model, part: Part) {
   if part is :character(bytes) { reads_character(from, bytes) }
   if part is :escape(bytes) { reads_escape(from, bytes) }
   if part is :placeholder(name) { reads_placeholder(from, name) }
-  if part is :plural(name, kind, branches, blanks) {
-    reads_plural(from, name, kind, branches, blanks)
+  if part is :formatted(head, style) { reads_formatted(from, head, style) }
+  if part is :choice(head, offset, branches, blanks) {
+    reads_choice(from, head, offset, branches, blanks)
   }
 }
 
@@ -397,8 +579,8 @@ proof fn reads_parts(from: Model, parts: [Part]) {
   decreases (64 - from.nesting.depth, 2, parts.size)
 
   spec to = from.read_all(source_of(parts))
-  claim wrote(from, to, accented(parts)) and to.state is :text
-  claim to.nesting == from.lengthen(visible_length(parts, from.nesting.depth > 0)).nesting
+  claim wrote(from, to, accented(parts, has_count_in(from))) and to.state is :text
+  claim to.nesting == from.lengthen(visible_length(parts, has_count_in(from))).nesting
 
   if parts.last() is some(last) {
     earlier = parts[..parts.size - 1]

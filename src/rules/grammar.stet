@@ -4,7 +4,7 @@ import /src/accents
 import /src/growth
 import /src/output
 
-// A key, a name, a selector or `plural`, with the spaces and tabs around it.
+// A key, a name, a kind or a selector, with the spaces and tabs around it.
 pub spec data Spaced { before: List<u8>, word: List<u8>, after: List<u8> }
 
 pub spec type Part =
@@ -12,14 +12,17 @@ pub spec type Part =
   | escape(List<u8>)  // This holds what follows the backslash.
   | number_sign
   | placeholder(name: Spaced)
-  | plural(name: Spaced, kind: Spaced, branches: List<Branch>, blanks: List<u8>)
+  | formatted(head: Head, style: List<Part>?)
+  | choice(head: Head, offset: Spaced?, branches: List<Branch>, blanks: List<u8>)
 
+pub spec data Head { name: Spaced, kind: Spaced }
 pub spec data Branch { selector: Spaced, parts: List<Part> }
 pub spec data Entry { key: Spaced, blanks: List<u8>, message: List<Part> }
 
 // How each is written.
 
 pub spec fn Spaced.source(self) -> [u8] { @before + @word + @after }
+pub spec fn Head.source(self) -> [u8] { ['{'] + @name.source() + [','] + @kind.source() }
 pub spec fn Entry.source(self) -> [u8] { @key.source() + ['='] + @blanks + source_of(@message) }
 pub spec fn Branch.source(self) -> [u8] { @selector.source() + ['{'] + source_of(@parts) + ['}'] }
 pub spec fn source_of(parts: [Part]) -> [u8] { parts.flat_map(part => part.source()) }
@@ -28,17 +31,26 @@ pub spec fn source_of_branches(branches: [Branch]) -> [u8] {
   branches.flat_map(branch => branch.source())
 }
 
+pub spec fn source_of_style(style: List<Part>?) -> [u8] {
+  if style is some(parts) { [','] + source_of(parts) } else { [] }
+}
+
+// An offset's word is its digits.
+pub spec fn source_of_offset(offset: Spaced?) -> [u8] {
+  digits = offset else return []
+  digits.before + "offset:".bytes + digits.word + digits.after
+}
+
 pub spec fn Part.source(self) -> [u8] {
   match self {
     :character(bytes) => bytes
     :escape(bytes) => ['\\'] + bytes
     :number_sign => ['#']
     :placeholder(name) => ['{'] + name.source() + ['}']
-    :plural(name, kind, branches, blanks) => ['{']
-      + name.source()
+    :formatted(head, style) => head.source() + source_of_style(style) + ['}']
+    :choice(head, offset, branches, blanks) => head.source()
       + [',']
-      + kind.source()
-      + [',']
+      + source_of_offset(offset)
       + source_of_branches(branches)
       + blanks
       + ['}']
@@ -74,9 +86,24 @@ pub spec fn is_format(word: [u8]) -> Bool {
   word == "number".bytes or word == "date".bytes or word == "time".bytes
 }
 
-pub spec fn Spaced.is_selector(self) -> Bool {
-  is_number = @word.size > 1 and @word[0] == '=' and every byte in @word[1..] { byte.is_digit() }
-  @has_only_blanks() and (is_category(@word) or is_number)
+pub spec fn is_choice(word: [u8]) -> Bool {
+  word == "plural".bytes or word == "selectordinal".bytes or word == "select".bytes
+}
+
+pub spec fn is_number(word: [u8]) -> Bool {
+  word.size > 0 and every byte in word { byte.is_digit() }
+}
+
+pub spec fn Head.is_well_formed(self) -> Bool { @name.is_name() and @kind.has_only_blanks() }
+pub spec fn Head.is_select(self) -> Bool { @kind.word == "select".bytes }
+
+pub spec fn Spaced.is_offset(self) -> Bool {
+  @has_only_blanks() and is_number(@word) and @after.size > 0
+}
+
+pub spec fn Spaced.is_selector(self, is_select: Bool) -> Bool {
+  if is_select { return @is_name() }
+  @has_only_blanks() and (is_category(@word) or (@word.first() == '=' and is_number(@word[1..])))
 }
 
 pub spec fn is_character(bytes: [u8]) -> Bool {
@@ -93,19 +120,28 @@ pub spec fn is_escape(bytes: [u8]) -> Bool {
       and every i in 1..5 { bytes[i] is '0'..='9' | 'a'..='f' | 'A'..='F' })
 }
 
+pub spec fn is_style(parts: [Part]) -> Bool {
+  every part in parts {
+    part is :number_sign or (part is :character(bytes) and is_character(bytes))
+  }
+}
+
 pub spec fn Part.is_well_formed(self, depth: Int) -> Bool {
   match self {
     :character(bytes) => is_character(bytes)
     :escape(bytes) => is_escape(bytes)
     :number_sign => true
     :placeholder(name) => depth < 64 and name.is_name()
-    :plural(name, kind, branches, blanks) => depth + 1 < 64
-      and name.is_name()
-      and kind.has_only_blanks()
-      and kind.word == "plural".bytes
+    :formatted(head, style) =>
+      depth < 64 and head.is_well_formed() and is_format(head.kind.word) and is_style(style else [])
+    :choice(head, offset, branches, blanks) => depth + 1 < 64
+      and head.is_well_formed()
+      and is_choice(head.kind.word)
+      and (offset is none
+        or (offset is some(digits) and digits.is_offset() and not head.is_select()))
       and is_blank(blanks)
       and has_other(branches)
-      and every branch in branches { branch.is_well_formed(depth + 2) }
+      and every branch in branches { branch.is_well_formed(head.is_select(), depth + 2) }
   }
 }
 
@@ -113,8 +149,8 @@ pub spec fn has_other(branches: [Branch]) -> Bool {
   any branch in branches { branch.selector.word == "other".bytes }
 }
 
-pub spec fn Branch.is_well_formed(self, depth: Int) -> Bool {
-  @selector.is_selector() and every part in @parts { part.is_well_formed(depth) }
+pub spec fn Branch.is_well_formed(self, is_select: Bool, depth: Int) -> Bool {
+  @selector.is_selector(is_select) and every part in @parts { part.is_well_formed(depth) }
 }
 
 // All the blanks after the `=` belong in `blanks`.
@@ -125,38 +161,41 @@ pub spec fn Entry.is_well_formed(self) -> Bool {
     and every part in @message { part.is_well_formed(0) }
 }
 
-// What each is translated to. Keys, names, selectors and escapes stay as they are.
+// What each is translated to. Only text changes. `has_count` says whether a plural or an ordinal is
+// around a part.
 
-pub spec fn Part.visible_length(self, is_in_branch: Bool) -> Int {
+pub spec fn Part.visible_length(self, has_count: Bool) -> Int {
   match self {
     :character(_) | :escape(_) => 1
-    :number_sign => if is_in_branch { 0 } else { 1 }
-    :placeholder(_) | :plural(_, _, _, _) => 0
+    :number_sign => if has_count { 0 } else { 1 }
+    :placeholder(_) | :formatted(_, _) | :choice(_, _, _, _) => 0
   }
 }
 
-pub spec fn visible_length(parts: [Part], is_in_branch: Bool) -> Int {
-  parts.sum(part => part.visible_length(is_in_branch))
+pub spec fn visible_length(parts: [Part], has_count: Bool) -> Int {
+  parts.sum(part => part.visible_length(has_count))
 }
 
-pub spec fn Part.translated(self) -> Part {
+pub spec fn Part.translated(self, has_count: Bool) -> Part {
   match self {
     :character(bytes) if bytes.size == 1 => :character(accents.lookalike(bytes[0]))
-    :plural(name, kind, branches, blanks) =>
-      :plural(name, kind, branches.map(branch => branch.translated()), blanks)
+    :choice(head, offset, branches, blanks) => {
+      has_count_inside = has_count or not head.is_select()
+      :choice(head, offset, branches.map(branch => branch.translated(has_count_inside)), blanks)
+    }
     else => self
   }
 }
 
 pub spec fn characters(ascii: [u8]) -> [Part] { ascii.map(byte => Part.character([byte])) }
 
-pub spec fn padded(parts: [Part], is_in_branch: Bool) -> [Part] {
-  padding = output.filler(growth.promised(visible_length(parts, is_in_branch)))
-  parts.map(part => part.translated()) + characters(padding)
+pub spec fn padded(parts: [Part], has_count: Bool) -> [Part] {
+  padding = output.filler(growth.promised(visible_length(parts, has_count)))
+  parts.map(part => part.translated(has_count)) + characters(padding)
 }
 
-pub spec fn Branch.translated(self) -> Branch {
-  Branch { selector: @selector, parts: padded(@parts, true) }
+pub spec fn Branch.translated(self, has_count: Bool) -> Branch {
+  Branch { selector: @selector, parts: padded(@parts, has_count) }
 }
 
 pub spec fn Entry.translated(self) -> Entry {
@@ -171,7 +210,8 @@ pub proof fn example() {
     parts: [:number_sign, :escape("t".bytes)],
   }
 
-  spec plural = Part.plural(name, Spaced { ..name, word: "plural".bytes }, [branch], [])
+  spec head = Head { name, kind: Spaced { ..name, word: "plural".bytes } }
+  spec plural = Part.choice(head, none, [branch], [])
   spec entry = Entry { key: name, blanks: " ".bytes, message: [:character("a".bytes), plural] }
   claim entry.is_well_formed()
   claim entry.source() == `n= a{n,plural,other{#\t}}`.bytes
@@ -179,19 +219,19 @@ pub proof fn example() {
 
   tilde = Part.character("~".bytes)
   prove padded(branch.parts, true) == branch.parts + [tilde]
-  prove plural.translated().source() == `{n,plural,other{#\t~}}`.bytes
-  prove Part.character("a".bytes).translated() == :character("å".bytes)
-  prove padded(entry.message, false) == [:character("å".bytes), plural.translated(), tilde]
-  prove source_of(padded(entry.message, false)) == "å".bytes + plural.translated().source() + ['~']
+  prove plural.translated(false).source() == `{n,plural,other{#\t~}}`.bytes
+  prove Part.character("a".bytes).translated(false) == :character("å".bytes)
+  prove padded(entry.message, false) == [:character("å".bytes), plural.translated(false), tilde]
+  prove source_of(padded(entry.message, false))
+    == "å".bytes + plural.translated(false).source() + ['~']
   prove source_of(entry.translated().message)
     == ['['] + source_of(padded(entry.message, false)) + [']']
 }
 
 // A branch or a message grows by exactly what the table gives for its own visible length.
-pub proof fn grows_by_the_table(parts: [Part], is_in_branch: Bool) {
-  spec length = visible_length(parts, is_in_branch)
-  claim visible_length(padded(parts, is_in_branch), is_in_branch)
-    == length + growth.promised(length)
+pub proof fn grows_by_the_table(parts: [Part], has_count: Bool) {
+  spec length = visible_length(parts, has_count)
+  claim visible_length(padded(parts, has_count), has_count) == length + growth.promised(length)
 }
 
 pub proof fn stays_well_formed(entry: Entry) {
@@ -201,24 +241,27 @@ pub proof fn stays_well_formed(entry: Entry) {
   padded_is_well_formed(entry.message, 0, false)
 }
 
-proof fn padded_is_well_formed(parts: [Part], depth: Int, is_in_branch: Bool) {
+proof fn padded_is_well_formed(parts: [Part], depth: Int, has_count: Bool) {
   require 0 <= depth <= 64, every part in parts { part.is_well_formed(depth) }
   decreases (64 - depth, 1)
-  claim every part in padded(parts, is_in_branch) { part.is_well_formed(depth) }
+  claim every part in padded(parts, has_count) { part.is_well_formed(depth) }
 
-  prove every part in parts { part.translated().is_well_formed(depth) } by {
-    part_stays_well_formed(part, depth)
+  prove every part in parts { part.translated(has_count).is_well_formed(depth) } by {
+    part_stays_well_formed(part, depth, has_count)
   }
 }
 
-proof fn part_stays_well_formed(part: Part, depth: Int) {
+proof fn part_stays_well_formed(part: Part, depth: Int, has_count: Bool) {
   require 0 <= depth <= 64, part.is_well_formed(depth)
   decreases (64 - depth, 0)
-  claim part.translated().is_well_formed(depth)
+  claim part.translated(has_count).is_well_formed(depth)
 
-  if part is :plural(_, _, branches, _) {
-    prove every branch in branches { branch.translated().is_well_formed(depth + 2) } by {
-      padded_is_well_formed(branch.parts, depth + 2, true)
+  if part is :choice(head, _, branches, _) {
+    has_count_inside = has_count or not head.is_select()
+    prove every branch in branches {
+      branch.translated(has_count_inside).is_well_formed(head.is_select(), depth + 2)
+    } by {
+      padded_is_well_formed(branch.parts, depth + 2, has_count_inside)
     }
   }
 }
