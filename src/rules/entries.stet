@@ -7,13 +7,15 @@ import /src/output
 import /src/syntax { State }
 import ./braces { byte_order_mark }
 import ./grammar {
-  Branch, Entry, Head, Part, Spaced, characters, has_other, is_blank, is_category, is_name_byte,
-  padded, source_of, source_of_branches, source_of_offset, source_of_style, visible_length,
+  Branch, Entry, Head, Part, Quote, Spaced, characters, has_other, is_blank, is_category,
+  is_name_byte, padded, quote_after, source_of, source_of_branches, source_of_offset,
+  source_of_style, stays_in_tag, visible_length,
 }
 import ./lines { is_line_break }
+import ./lookahead { end_settles, settled }
 
 pub proof fn entries_are_translated(has_markup: Bool, mark: [u8], entry: Entry) {
-  require mark == [] or mark == byte_order_mark, entry.is_well_formed(), not has_markup
+  require mark == [] or mark == byte_order_mark, entry.is_well_formed(has_markup)
   claim translate(has_markup, mark + entry.source())
     == Outcome { catalog: mark + entry.translated().source(), reports: [] }
 
@@ -29,6 +31,7 @@ pub proof fn entries_are_translated(has_markup: Bool, mark: [u8], entry: Entry) 
   }
 
   reads_parts(opened, entry.message)
+  end_settles(opened.read_all(message), '\n')
   source_of_padded(entry.message, false)
   padding = output.filler(growth.promised(visible_length(entry.message, false)))
   prove source_of(entry.translated().message)
@@ -81,7 +84,6 @@ spec fn is_in_text(current: Model) -> Bool { current.state is :text and is_betwe
 spec fn is_between_parts(current: Model) -> Bool {
   current.state.is_text_or_tag()
     and current.held == []
-    and not current.has_markup
     and 0 <= current.nesting.depth <= 64
     and current.nesting.outer.size == current.nesting.depth
 }
@@ -90,17 +92,11 @@ spec fn accented(parts: [Part], has_count: Bool) -> [u8] {
   source_of(parts.map(part => part.translated(has_count)))
 }
 
-proof fn source_of_characters(ascii: [u8]) {
-  claim source_of(characters(ascii)) == ascii
-
-  if ascii.size > 0 { source_of_characters(ascii[..ascii.size - 1]) }
-}
-
 proof fn source_of_padded(parts: [Part], has_count: Bool) {
   spec padding = output.filler(growth.promised(visible_length(parts, has_count)))
   claim source_of(padded(parts, has_count)) == accented(parts, has_count) + padding
 
-  source_of_characters(padding)
+  grammar.source_of_characters(padding)
 }
 
 proof fn reads_mark(has_markup: Bool, mark: [u8]) {
@@ -119,7 +115,7 @@ proof fn reads_comment(from: Model, text: [u8]) {
 }
 
 proof fn reads_head(has_markup: Bool, mark: [u8], entry: Entry) {
-  require mark == [] or mark == byte_order_mark, entry.is_well_formed()
+  require mark == [] or mark == byte_order_mark, entry.is_well_formed(has_markup)
 
   spec head = mark + entry.key.source() + ['='] + entry.blanks
   claim copies(fresh(has_markup), head)
@@ -371,7 +367,6 @@ proof fn reads_selector(from: Model, selector: Spaced) {
 spec fn is_in_choice(current: Model) -> Bool {
   current.state is :before_selector
     and current.held == []
-    and not current.has_markup
     and 0 < current.nesting.depth < 64
     and current.nesting.outer.size == current.nesting.depth
 }
@@ -386,7 +381,8 @@ proof fn reads_branch_end(from: Model) {
 }
 
 proof fn reads_branch(from: Model, branch: Branch) {
-  require is_in_choice(from), branch.is_well_formed(is_in_select(from), from.nesting.depth + 1)
+  require is_in_choice(from),
+    branch.is_well_formed(from.has_markup, is_in_select(from), from.nesting.depth + 1)
   decreases (64 - from.nesting.depth, 0, 0)
 
   spec to = from.read_all(branch.source())
@@ -397,7 +393,9 @@ proof fn reads_branch(from: Model, branch: Branch) {
   inside = from.read_all(branch.selector.source()).read('{')
   reads_selector(from, branch.selector)
   reads_parts(inside, branch.parts)
-  reads_branch_end(inside.read_all(source_of(branch.parts)))
+  at_end = inside.read_all(source_of(branch.parts))
+  end_settles(at_end, '}')
+  reads_branch_end(settled(at_end))
   source_of_padded(branch.parts, has_count_in(from))
   reads_around(from, branch.selector.source(), '{', source_of(branch.parts))
 }
@@ -405,7 +403,7 @@ proof fn reads_branch(from: Model, branch: Branch) {
 proof fn reads_branches(from: Model, branches: [Branch]) {
   require is_in_choice(from),
     every branch in branches {
-      branch.is_well_formed(is_in_select(from), from.nesting.depth + 1)
+      branch.is_well_formed(from.has_markup, is_in_select(from), from.nesting.depth + 1)
     }
 
   decreases (64 - from.nesting.depth, 1, branches.size)
@@ -429,9 +427,10 @@ proof fn reads_branches(from: Model, branches: [Branch]) {
 
 // The model translates a part, and counts its visible length.
 spec fn translates(from: Model, part: Part) -> Bool {
-  to = from.read_all(part.source())
+  to = settled(from.read_all(part.source()))
   wrote(from, to, part.translated(has_count_in(from)).source())
     and to.state is :text
+    and (from.read_all(part.source()).state is :text or part.is_byte('<') or part.is_byte('&'))
     and to.nesting == from.lengthen(part.visible_length(has_count_in(from))).nesting
 }
 
@@ -496,7 +495,7 @@ proof fn reads_style(from: Model, style: [Part]) {
 proof fn reads_formatted(from: Model, head: Head, style: List<Part>?) {
   spec part = Part.formatted(head, style)
 
-  require is_between_parts(from), part.is_well_formed(from.nesting.depth)
+  require is_between_parts(from), part.is_simple(from.nesting.depth)
 
   claim passes_over(from, part.source())
 
@@ -546,7 +545,7 @@ proof fn reads_choice_end(from: Model, blanks: [u8]) {
 proof fn reads_choice(from: Model, head: Head, offset: Spaced?, branches: [Branch], blanks: [u8]) {
   spec choice = Part.choice(head, offset, branches, blanks)
 
-  require is_in_text(from), choice.is_well_formed(from.nesting.depth)
+  require is_in_text(from), choice.is_well_formed(from.has_markup, from.nesting.depth)
   decreases (64 - from.nesting.depth, 0, 0)
 
   claim translates(from, choice)
@@ -560,8 +559,99 @@ proof fn reads_choice(from: Model, head: Head, offset: Spaced?, branches: [Branc
   reads_joined(from, start + middle, blanks + ['}'])
 }
 
+spec fn state_in(quote: Quote) -> State {
+  match quote {
+    :unquoted => :tag
+    :double => :double_quoted
+    :single => :single_quoted
+  }
+}
+
+proof fn reads_hidden_escape(from: Model, bytes: [u8]) {
+  require from.state.place() is :tag, grammar.is_escape(bytes)
+  claim passes_over(from, ['\\'] + bytes)
+
+  prove from.read_all(['\\'] + bytes) == from.read('\\').read_all(bytes)
+
+  unfold from.read('\\').read_all(bytes) 6
+}
+
+proof fn reads_last_in_tag(from: Model, start: [Part]) {
+  require start.size > 0, is_between_parts(from), stays_in_tag(start, from.nesting.depth)
+  require from.state == state_in(quote_after(start[..start.size - 1]))
+
+  spec last = start[start.size - 1]
+  spec to = from.read_all(last.source())
+  claim wrote(from, to, last.source()) and to.nesting == from.nesting
+  claim to.state == state_in(quote_after(start))
+
+  if last is :number_sign { reads_kept_run(from, "#") }
+  if last is :character(bytes) {
+    if bytes.size > 1 {
+      reads_hidden_utf8(from, bytes)
+    } else {
+      prove from.read(bytes[0])
+        == Model { ..from.keep(bytes[0]), state: state_in(quote_after(start)) }
+    }
+  }
+
+  if last is :escape(bytes) { reads_hidden_escape(from, bytes) }
+  if last is :placeholder(name) { reads_placeholder(from, name) }
+  if last is :formatted(head, style) { reads_formatted(from, head, style) }
+}
+
+proof fn reads_inside_tag(from: Model, start: [Part]) {
+  require from.state is :tag, is_between_parts(from), stays_in_tag(start, from.nesting.depth)
+
+  spec to = from.read_all(source_of(start))
+  claim wrote(from, to, source_of(start)) and to.nesting == from.nesting
+  claim to.state == state_in(quote_after(start))
+
+  if start.last() is some(last) {
+    earlier = start[..start.size - 1]
+    reads_inside_tag(from, earlier)
+    reads_last_in_tag(from.read_all(source_of(earlier)), start)
+    reads_joined(from, source_of(earlier), last.source())
+  }
+}
+
+// The model as it would be if it knew at once that a `<` opens a tag.
+spec fn in_new_tag(from: Model) -> Model {
+  Model { ..from.write("<").pass_ascii(1), state: :tag, tag_column: from.column }
+}
+
+proof fn reads_tag_start(from: Model, rest: [u8]) {
+  require is_in_text(from), from.has_markup, grammar.opens_tag(rest)
+  claim from.read('<').read_all(rest) == in_new_tag(from).read_all(rest)
+
+  prove from.read('<') == Model { ..from.pass_ascii(1), state: :after_angle, held: ['<'] }
+  prove from.read('<').read(rest[0]) == in_new_tag(from).keep(rest[0])
+  prove in_new_tag(from).read(rest[0]) == in_new_tag(from).keep(rest[0])
+}
+
+proof fn reads_tag(from: Model, inside: [Part]) {
+  require is_in_text(from), Part.tag(inside).is_well_formed(from.has_markup, from.nesting.depth)
+  claim passes_over(from, Part.tag(inside).source())
+
+  reads_tag_start(from, source_of(inside))
+  reads_inside_tag(in_new_tag(from), inside)
+  reads_around(from, [], '<', source_of(inside))
+  reads_around(from, ['<'] + source_of(inside), '>', [])
+}
+
+proof fn reads_entity(from: Model, has_number_sign: Bool, name: [u8]) {
+  spec entity = Part.entity(has_number_sign, name)
+
+  require is_in_text(from), entity.is_well_formed(from.has_markup, from.nesting.depth)
+
+  claim translates(from, entity)
+
+  lookahead.holds_entity(from, has_number_sign, name)
+  reads_around(from, grammar.entity_start(has_number_sign) + name, ';', [])
+}
+
 proof fn reads_part(from: Model, part: Part) {
-  require is_in_text(from), part.is_well_formed(from.nesting.depth)
+  require is_in_text(from), part.is_well_formed(from.has_markup, from.nesting.depth)
   decreases (64 - from.nesting.depth, 1, 0)
   claim translates(from, part)
 
@@ -569,23 +659,33 @@ proof fn reads_part(from: Model, part: Part) {
   if part is :escape(bytes) { reads_escape(from, bytes) }
   if part is :placeholder(name) { reads_placeholder(from, name) }
   if part is :formatted(head, style) { reads_formatted(from, head, style) }
+  if part is :tag(inside) { reads_tag(from, inside) }
+  if part is :entity(has_number_sign, name) { reads_entity(from, has_number_sign, name) }
   if part is :choice(head, offset, branches, blanks) {
     reads_choice(from, head, offset, branches, blanks)
   }
 }
 
 proof fn reads_parts(from: Model, parts: [Part]) {
-  require is_in_text(from), every part in parts { part.is_well_formed(from.nesting.depth) }
+  require is_in_text(from),
+    every part in parts { part.is_well_formed(from.has_markup, from.nesting.depth) }
+  require not from.has_markup or grammar.hides_no_markup(parts)
   decreases (64 - from.nesting.depth, 2, parts.size)
 
-  spec to = from.read_all(source_of(parts))
+  spec to = settled(from.read_all(source_of(parts)))
   claim wrote(from, to, accented(parts, has_count_in(from))) and to.state is :text
   claim to.nesting == from.lengthen(visible_length(parts, has_count_in(from))).nesting
 
-  if parts.last() is some(last) {
-    earlier = parts[..parts.size - 1]
-    reads_parts(from, earlier)
-    reads_part(from.read_all(source_of(earlier)), last)
-    reads_joined(from, source_of(earlier), last.source())
+  if parts.size > 0 {
+    (first, rest) = (parts[0], source_of(parts[1..]))
+    after = from.read_all(first.source())
+    reads_part(from, first)
+    prove source_of(parts) == first.source() + rest
+    reads_joined(from, first.source(), rest)
+    prove to == settled(settled(after).read_all(rest)) by {
+      if after.state is not :text { lookahead.other_bytes_are_text(from, first, rest) }
+    }
+
+    reads_parts(settled(after), parts[1..])
   }
 }

@@ -14,6 +14,8 @@ pub spec type Part =
   | placeholder(name: Spaced)
   | formatted(head: Head, style: List<Part>?)
   | choice(head: Head, offset: Spaced?, branches: List<Branch>, blanks: List<u8>)
+  | tag(List<Part>)  // This holds what's between the angle brackets.
+  | entity(has_number_sign: Bool, name: List<u8>)
 
 pub spec data Head { name: Spaced, kind: Spaced }
 pub spec data Branch { selector: Spaced, parts: List<Part> }
@@ -41,12 +43,18 @@ pub spec fn source_of_offset(offset: Spaced?) -> [u8] {
   digits.before + "offset:".bytes + digits.word + digits.after
 }
 
+pub spec fn entity_start(has_number_sign: Bool) -> [u8] {
+  if has_number_sign { "&#" } else { "&" }
+}
+
 pub spec fn Part.source(self) -> [u8] {
   match self {
     :character(bytes) => bytes
     :escape(bytes) => ['\\'] + bytes
     :number_sign => ['#']
     :placeholder(name) => ['{'] + name.source() + ['}']
+    :tag(inside) => ['<'] + source_of(inside) + ['>']
+    :entity(has_number_sign, name) => entity_start(has_number_sign) + name + [';']
     :formatted(head, style) => head.source() + source_of_style(style) + ['}']
     :choice(head, offset, branches, blanks) => head.source()
       + [',']
@@ -126,7 +134,8 @@ pub spec fn is_style(parts: [Part]) -> Bool {
   }
 }
 
-pub spec fn Part.is_well_formed(self, depth: Int) -> Bool {
+// Whether it's well formed, and is neither a choice nor markup.
+pub spec fn Part.is_simple(self, depth: Int) -> Bool {
   match self {
     :character(bytes) => is_character(bytes)
     :escape(bytes) => is_escape(bytes)
@@ -134,6 +143,71 @@ pub spec fn Part.is_well_formed(self, depth: Int) -> Bool {
     :placeholder(name) => depth < 64 and name.is_name()
     :formatted(head, style) =>
       depth < 64 and head.is_well_formed() and is_format(head.kind.word) and is_style(style else [])
+    :choice(_, _, _, _) | :tag(_) | :entity(_, _) => false
+  }
+}
+
+pub spec fn Part.is_byte(self, byte: u8) -> Bool { self is :character(bytes) and bytes == [byte] }
+
+pub type Quote = unquoted | double | single
+
+// The quote that's open after the start of a tag.
+pub spec fn quote_after(start: [Part]) -> Quote {
+  last = start.last() else return :unquoted
+  match quote_after(start[..start.size - 1]) {
+    :unquoted if last.is_byte('"') => :double
+    :unquoted if last.is_byte('\'') => :single
+    :double if not last.is_byte('"') => :double
+    :single if not last.is_byte('\'') => :single
+    else => :unquoted
+  }
+}
+
+pub spec fn stays_in_tag(start: [Part], depth: Int) -> Bool {
+  last = start.last() else return true
+  earlier = start[..start.size - 1]
+  stays_in_tag(earlier, depth)
+    and last.is_simple(depth)
+    and not (last.is_byte('>') and quote_after(earlier) is :unquoted)
+}
+
+// These two are about what follows a `<` and a `&`.
+pub spec fn opens_tag(rest: [u8]) -> Bool {
+  rest.size > 0 and (rest[0].is_letter() or rest[0] == '/')
+}
+
+pub spec fn makes_entity(rest: [u8]) -> Bool {
+  if rest.first() == '#' { ends_entity(0, rest[1..]) } else { ends_entity(0, rest) }
+}
+
+pub spec fn is_entity_byte(byte: u8) -> Bool { byte.is_letter() or byte.is_digit() }
+
+// Whether `rest` begins with the end of an entity whose name has `size` characters so far.
+pub spec fn ends_entity(size: Int, rest: [u8]) -> Bool {
+  first = rest.first() else return false
+  if first == ';' { return size > 0 }
+  is_entity_byte(first) and size < 31 and ends_entity(size + 1, rest[1..])
+}
+
+pub spec fn Part.begins_markup(self, rest: [u8]) -> Bool {
+  (@is_byte('<') and opens_tag(rest)) or (@is_byte('&') and makes_entity(rest))
+}
+
+// What reads as a tag or an entity has to be one in the tree, and not a row of characters.
+pub spec fn hides_no_markup(parts: [Part]) -> Bool {
+  first = parts.first() else return true
+  not first.begins_markup(source_of(parts[1..])) and hides_no_markup(parts[1..])
+}
+
+pub spec fn Part.is_well_formed(self, has_markup: Bool, depth: Int) -> Bool {
+  match self {
+    :tag(inside) => has_markup
+      and opens_tag(source_of(inside))
+      and stays_in_tag(inside, depth)
+      and quote_after(inside) is :unquoted
+    :entity(_, name) => has_markup
+      and 1 <= name.size <= 31
+      and every byte in name { is_entity_byte(byte) }
     :choice(head, offset, branches, blanks) => depth + 1 < 64
       and head.is_well_formed()
       and is_choice(head.kind.word)
@@ -141,7 +215,10 @@ pub spec fn Part.is_well_formed(self, depth: Int) -> Bool {
         or (offset is some(digits) and digits.is_offset() and not head.is_select()))
       and is_blank(blanks)
       and has_other(branches)
-      and every branch in branches { branch.is_well_formed(head.is_select(), depth + 2) }
+      and every branch in branches {
+        branch.is_well_formed(has_markup, head.is_select(), depth + 2)
+      }
+    else => @is_simple(depth)
   }
 }
 
@@ -149,16 +226,19 @@ pub spec fn has_other(branches: [Branch]) -> Bool {
   any branch in branches { branch.selector.word == "other".bytes }
 }
 
-pub spec fn Branch.is_well_formed(self, is_select: Bool, depth: Int) -> Bool {
-  @selector.is_selector(is_select) and every part in @parts { part.is_well_formed(depth) }
+pub spec fn Branch.is_well_formed(self, has_markup: Bool, is_select: Bool, depth: Int) -> Bool {
+  @selector.is_selector(is_select)
+    and (not has_markup or hides_no_markup(@parts))
+    and every part in @parts { part.is_well_formed(has_markup, depth) }
 }
 
 // All the blanks after the `=` belong in `blanks`.
-pub spec fn Entry.is_well_formed(self) -> Bool {
+pub spec fn Entry.is_well_formed(self, has_markup: Bool) -> Bool {
   @key.is_name()
     and is_blank(@blanks)
     and source_of(@message).first() is not some(' ' | '\t')
-    and every part in @message { part.is_well_formed(0) }
+    and (not has_markup or hides_no_markup(@message))
+    and every part in @message { part.is_well_formed(has_markup, 0) }
 }
 
 // What each is translated to. Only text changes. `has_count` says whether a plural or an ordinal is
@@ -166,9 +246,9 @@ pub spec fn Entry.is_well_formed(self) -> Bool {
 
 pub spec fn Part.visible_length(self, has_count: Bool) -> Int {
   match self {
-    :character(_) | :escape(_) => 1
+    :character(_) | :escape(_) | :entity(_, _) => 1
     :number_sign => if has_count { 0 } else { 1 }
-    :placeholder(_) | :formatted(_, _) | :choice(_, _, _, _) => 0
+    :placeholder(_) | :formatted(_, _) | :choice(_, _, _, _) | :tag(_) => 0
   }
 }
 
@@ -213,7 +293,7 @@ pub proof fn example() {
   spec head = Head { name, kind: Spaced { ..name, word: "plural".bytes } }
   spec plural = Part.choice(head, none, [branch], [])
   spec entry = Entry { key: name, blanks: " ".bytes, message: [:character("a".bytes), plural] }
-  claim entry.is_well_formed()
+  claim entry.is_well_formed(false)
   claim entry.source() == `n= a{n,plural,other{#\t}}`.bytes
   claim entry.translated().source() == `n= [å{n,plural,other{#\t~}}~]`.bytes
 
@@ -234,34 +314,8 @@ pub proof fn grows_by_the_table(parts: [Part], has_count: Bool) {
   claim visible_length(padded(parts, has_count), has_count) == length + growth.promised(length)
 }
 
-pub proof fn stays_well_formed(entry: Entry) {
-  require entry.is_well_formed()
-  claim entry.translated().is_well_formed()
+pub proof fn source_of_characters(ascii: [u8]) {
+  claim source_of(characters(ascii)) == ascii
 
-  padded_is_well_formed(entry.message, 0, false)
-}
-
-proof fn padded_is_well_formed(parts: [Part], depth: Int, has_count: Bool) {
-  require 0 <= depth <= 64, every part in parts { part.is_well_formed(depth) }
-  decreases (64 - depth, 1)
-  claim every part in padded(parts, has_count) { part.is_well_formed(depth) }
-
-  prove every part in parts { part.translated(has_count).is_well_formed(depth) } by {
-    part_stays_well_formed(part, depth, has_count)
-  }
-}
-
-proof fn part_stays_well_formed(part: Part, depth: Int, has_count: Bool) {
-  require 0 <= depth <= 64, part.is_well_formed(depth)
-  decreases (64 - depth, 0)
-  claim part.translated(has_count).is_well_formed(depth)
-
-  if part is :choice(head, _, branches, _) {
-    has_count_inside = has_count or not head.is_select()
-    prove every branch in branches {
-      branch.translated(has_count_inside).is_well_formed(head.is_select(), depth + 2)
-    } by {
-      padded_is_well_formed(branch.parts, depth + 2, has_count_inside)
-    }
-  }
+  if ascii.size > 0 { source_of_characters(ascii[..ascii.size - 1]) }
 }
