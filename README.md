@@ -6,7 +6,8 @@ real translations arrive. Text with no accents isn't in the catalog, and a missi
     stet build -o tmp/pseudoloc
     tmp/pseudoloc demo/photos.messages > tmp/test.messages
 
-With no file, or `-`, it reads standard input. These lines of the demo
+With no file, or `-`, it reads standard input. With `--markup`, it keeps tags and entities as they
+are. These lines of the demo
 
     save = Save
     welcome = Welcome back, {name}!
@@ -35,12 +36,30 @@ names are made of ASCII letters, digits, `_`, `.` and `-`. A message holds any o
 |-|-|-|
 | Text | Anything but `{`, `}` and `\` | 1 for each code point |
 | An escape | `\{` `\}` `\#` `\\` `\n` `\t` `\uXXXX` | 1 |
-| A placeholder | `{name}`, or in a branch, `#` for the count | 0 |
-| A plural | `{name, plural, =0 {…} one {…} other {…}}` | 0 |
+| A placeholder | `{name}` | 0 |
+| A formatted value | `{name, number}`, `{name, date}` or `{name, time}`, or with a style, `{d, date, MMM d, y}` | 0 |
+| A plural | `{name, plural, offset:1 =0 {…} one {…} other {…}}` | 0 |
+| An ordinal | The same, with `selectordinal` | 0 |
+| A select | `{name, select, female {…} other {…}}` | 0 |
+| The count | `#`, if a plural or an ordinal encloses it, however far out. Any other `#` is text | 0 |
 
-A selector is `zero`, `one`, `two`, `few`, `many`, `other` or `=` and digits, and every plural needs
-an `other`. A branch holds whatever a message can. Up to 64 braces may be open at once, which is 32
-nested plurals.
+Plurals, ordinals and selects are choices, and each needs an `other`. A select's selectors are any
+names. The others' are `zero`, `one`, `two`, `few`, `many`, `other` or `=` and digits, and before
+the first they may have `offset:`, digits and a blank. A branch holds whatever a message can. Up to
+64 braces may be open at once, which is 32 nested choices.
+
+A style is any characters up to the `}`, or none, but can't hold `{` or `\`.
+
+Codes such as `%s` are text, so their letters are accented. So is markup, unless you give `--markup`:
+
+| Part | Written as | Visible length |
+|-|-|-|
+| A tag | `<` directly before an ASCII letter or `/`, up to the next `>` that's outside its placeholders and its `"…"` or `'…'` | 0 |
+| An entity | `&`, an optional `#`, 1 to 31 ASCII letters or digits, and `;` | 1 |
+
+Any other `<` or `&` is text. A tag may hold escapes, placeholders and formatted values, but no
+choice. If it meets any other `}` or the line's end, even in quotes, it's reported as never closed.
+Tags aren't paired with one another.
 
 Only the ASCII letters of text are accented. Each branch, and the message around them, is padded at
 its end for its own visible length:
@@ -52,25 +71,29 @@ its end for its own visible length:
 A malformed line is reported for its first mistake, and then for each brace that it leaves open. It's
 translated as far as the mistake, and the rest is copied, with no closing bracket.
 
-Each `}` closes the nearest open `{`. So if a `}` is missing inside a plural, the brace that's
-reported is the plural's own, and the selectors that follow may be taken for text and accented.
+Each `}` closes the nearest open `{`. So if a `}` is missing inside a choice, the brace that's
+reported is the choice's own, and the selectors that follow may be taken for text and accented.
 
 ## What's checked
 
 **Proved.** Unless a read or a write fails, the translator writes and reports just what the
 byte-at-a-time model in src/model.stet does, however its input is cut into pieces. The rules below
-are proved of that model, in src/rules/, and are stated without the state table.
+are proved of that model, with and without `--markup`. They're in src/rules/, and are stated without
+the state table.
 - A well-formed line is never reported. A comment or a blank line is copied, and a message is
-  bracketed, accented and still well formed (entries.stet, by the grammar in grammar.stet).
-- Its key, names, selectors and escapes come through byte for byte, and each branch grows by exactly
-  the table's amount for its own visible length.
+  bracketed, accented and still well formed (entries.stet and well_formed.stet, by the grammar in
+  grammar.stet).
+- Its key, names, kinds, offsets, styles, selectors and escapes come through byte for byte, with no
+  padding inside them. With `--markup`, so do its tags and entities.
+- Each branch of any choice in it grows by exactly the table's amount for its own visible length.
 - On a malformed line, the key is copied as it is, and so is all that follows the first mistake
   that's found. So are the names and selectors, up to where a brace is missing (braces.stet).
 - Outside comments, each brace that a line leaves open is reported once, at the line and column
   where it opened, up to the outermost 64. That's so even if the line isn't UTF-8. No other brace is
   called unclosed (braces.stet).
-- Whatever a line holds, the lines after it get the output and the reports that they'd get alone,
-  apart from their line numbers. Line breaks are kept (lines.stet).
+- Whatever a line holds, even an unfinished tag, quote, entity or style, the lines after it get the
+  output and the reports that they'd get alone, apart from their line numbers. Line breaks are kept
+  (lines.stet).
 
 These are proved of the code itself:
 - No input makes the program panic, unless a count of lines, columns, characters or braces passes
@@ -88,7 +111,8 @@ cover only the bytes that were read, so don't change a catalog while it's being 
 **Only tested:**
 - Every malformed line is reported, with the right mistake at the right column. Apart from unclosed
   braces, that's only compared with a separate plain translator, on generated messages and on every
-  one-byte change and cut of a sample that reaches every state. So is the text before the mistake.
+  one-byte change and cut of a sample that reaches every state. So are unclosed tags, and the text
+  before the mistake.
 - Which lookalike each letter gets. It's only proved to be one character that isn't ASCII.
 - The command line, the printing of the output and the reports, and the exit codes.
 - The whole program's memory, which stays under 512 KB while any one part of a catalog, or the lines
