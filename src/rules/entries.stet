@@ -32,6 +32,7 @@ pub proof fn entries_are_translated(has_markup: Bool, mark: [u8], entry: Entry) 
 
   reads_parts(opened, entry.message)
   end_settles(opened.read_all(message), '\n')
+  reads_message_end(settled(opened.read_all(message)))
   source_of_padded(entry.message, false)
   padding = output.filler(growth.promised(visible_length(entry.message, false)))
   prove source_of(entry.translated().message)
@@ -131,6 +132,14 @@ proof fn reads_head(has_markup: Bool, mark: [u8], entry: Entry) {
   reads_kept_run(marked.read_all(key).read('='), entry.blanks)
   reads_joined(fresh(has_markup), mark, key)
   reads_around(fresh(has_markup), mark + key, '=', entry.blanks)
+}
+
+proof fn reads_message_end(from: Model) {
+  require from.state is :text, from.nesting.depth == 0, from.nesting.outer == []
+
+  spec padding = output.filler(growth.promised(from.nesting.innermost.visible_length))
+  claim from.read('\n').catalog == from.catalog + padding + [']', '\n']
+  claim from.read('\n').reports == from.reports
 }
 
 proof fn reads_around(from: Model, first: [u8], byte: u8, second: [u8]) {
