@@ -79,6 +79,7 @@ proof fn matches_only_itself(word: [u8], keyword: [u8]) {
 
   if empty.followed_by_all(word) == empty.followed_by_all(keyword) {
     prove every back in 0..16 { from_end(word, back) == from_end(keyword, back) } by {
+      // Both sides are the same byte of the same Word.
       holds_last_bytes(word, back)
       holds_last_bytes(keyword, back)
     }
@@ -104,8 +105,6 @@ proof fn moves_bytes_back(word: Word, byte: u8, back: Int) {
   require 0 <= back < 16
   claim word.followed_by(byte).from_end(back)
     == if back == 0 { byte } else { word.from_end(back - 1) }
-
-  cases back
 }
 
 proof fn holds_last_bytes(word: [u8], back: Int) {
@@ -123,12 +122,6 @@ proof fn ends_alike(a: [u8], b: [u8]) {
   require every byte in a { byte != 0 }, every byte in b { byte != 0 }
   require every back in 0..b.size + 1 { from_end(a, back) == from_end(b, back) }
   claim a == b
-
-  prove from_end(a, min(a.size, b.size)) == from_end(b, min(a.size, b.size))
-  prove a.size == b.size
-  prove every i in 0..b.size { a[i] == b[i] } by {
-    prove from_end(a, b.size - 1 - i) == from_end(b, b.size - 1 - i)
-  }
 }
 
 test "only a whole keyword is recognized" {

@@ -296,7 +296,6 @@ fn Translator.keep_run(edit self, input: [u8]) -> Size {
   taken = @output.put_while(input, byte => state.only_keeps(byte))
   proof model.reads_kept_run((old self).model(), input[..taken])
   proof model.reads_in_two((old self).model(), input, taken)
-  proof model.reading_keeps_it_sound((old self).model(), input[..taken])
   @pass_ascii(taken)
   taken
 }
@@ -312,7 +311,6 @@ fn Translator.accent_run(edit self, input: [u8]) -> Size {
   taken = @output.accent_while(input, byte => syntax.is_only_accented(byte, has_markup))
   proof model.reads_accented_run((old self).model(), input[..taken])
   proof model.reads_in_two((old self).model(), input, taken)
-  proof model.reading_keeps_it_sound((old self).model(), input[..taken])
   @pass_ascii(taken)
   @lengthen(taken)
   taken

@@ -208,7 +208,6 @@ proof fn reads_to_kind(from: Model, head: Head) {
   prove named.read(',') == Model { ..named.keep(','), state: :before_kind }
   reads_kept_run(named.read(','), head.kind.before)
   reads_keyword(named.read(',').read_all(head.kind.before), head.kind.word)
-  reads_around(from, [], '{', head.name.source())
   reads_around(from, ['{'] + head.name.source(), ',', head.kind.before)
   reads_joined(from, ['{'] + head.name.source() + [','] + head.kind.before, head.kind.word)
 }

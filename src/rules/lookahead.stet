@@ -77,7 +77,7 @@ proof fn holding_is_reading(current: Model, byte: u8) {
 
   longer = Model { ..current.pass_ascii(1), held: current.held + [byte] }
   prove settled(current.read(byte)) == longer.release()
-  prove current.release().read(byte) == longer.release() by { cases byte == '#' }
+  prove current.release().read(byte) == longer.release()
 }
 
 proof fn still_holds_text(current: Model, rest: [u8]) {

@@ -92,9 +92,6 @@ proof fn begins_alike(parts: [Part], depth: Int, has_count: Bool, end: [u8]) {
     markup_bytes_are_unchanged(parts[0], depth, has_count)
     prove translated_then(parts, has_count, end) == [first] + rest
     prove written == first.source() + source_of(rest)
-    prove source_of(parts) == parts[0].source() + source_of(parts[1..])
-  } else {
-    grammar.source_of_characters(end)
   }
 }
 
@@ -132,9 +129,7 @@ proof fn makes_no_markup(parts: [Part], depth: Int, has_count: Bool, end: [u8]) 
     makes_no_markup(parts[1..], depth, has_count, end)
     completes_no_markup(parts[1..], depth, has_count, end)
     markup_bytes_are_unchanged(parts[0], depth, has_count)
-    prove translated_then(parts, has_count, end)[1..] == translated_then(parts[1..], has_count, end)
   } else if end.size > 0 {
     makes_no_markup(parts, depth, has_count, end[1..])
-    prove translated_then(parts, has_count, end)[1..] == translated_then(parts, has_count, end[1..])
   }
 }
