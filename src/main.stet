@@ -3,6 +3,7 @@
 // Writes the test catalog to standard output, and reports malformed messages on standard error.
 import cli
 import io
+import ./config { Config }
 import ./counts
 import ./model
 import ./problems { Report }
@@ -45,13 +46,17 @@ spec fn input_read() -> [u8] {
 }
 
 // For proofs, this returns all that was written and reported.
-fn translate(options: Options, edit reporter: Reporter) -> ProofOnly<model.Outcome> {
+fn translate(
+  file: cli.FileOrDash?,
+  config: Config,
+  edit reporter: Reporter,
+) -> ProofOnly<model.Outcome> {
   claim if succeeds {
-    last io.Reader.next returned none and result == model.translate(options.markup, input_read())
+    last io.Reader.next returned none and result == model.translate(config, input_read())
   }
 
-  var input = io.reader_or_stdin(options.file?.path()), translator = Translator.new(options.markup)
-  spec start = model.fresh(options.markup)
+  var input = io.reader_or_stdin(file?.path()), translator = Translator.new(config)
+  spec start = model.fresh(config)
   spec var fed: [u8] = []
   while input.next() is some(piece) {
     // `feed` and `finish` both need this.
@@ -73,8 +78,9 @@ fn main() -> u8 {
   claim never panics except [counts.add]
 
   options = cli.read<Options>("pseudoloc") catch e { return cli.report(e) }
+  config = Config { has_markup: options.markup }
   var reporter = Reporter { source: options.file?.text() else "-" }
-  _ = translate(options, edit reporter) catch e {
+  _ = translate(options.file, config, edit reporter) catch e {
     reporter.flush()
     return match e {
       io.Error(cause) => io.report(2, "pseudoloc: {cause}")

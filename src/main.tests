@@ -231,7 +231,7 @@ test "any part of a catalog can be 2 MB long, in 512 KB of memory" {
       Stderr = CountedReports {} {
     has_reported = tasks.isolated(limits: tasks.Limits { memory: 512 << 10 }, () => {
       var reporter = Reporter { source: "-" }
-      _ = translate(Options { markup: has_markup, file: none }, edit reporter)
+      _ = translate(none, Config { has_markup }, edit reporter)
       reporter.has_reported
     })
 

@@ -2,6 +2,7 @@
 // proofs. The translator is proved to follow it, and rules/ proves the spec's rules of it.
 import ./accents
 import ./columns { Awaited }
+import ./config { Config }
 import ./growth
 import ./held
 import ./keywords { Choice, Word }
@@ -51,7 +52,7 @@ pub spec fn Nesting.columns(self) -> [Int] {
 pub spec data Outcome { catalog: List<u8> = [], reports: List<Report> = [] }
 
 pub spec data Model {
-  has_markup: Bool,
+  config: Config,
   catalog: List<u8> = [],
   reports: List<Report> = [],
   nesting: Nesting = Nesting {},
@@ -77,13 +78,8 @@ pub spec fn Model.is_sound(self) -> Bool {
   if @held.size >= held.capacity or (@held != [] and @state.place() is not :held) { return false }
   match @state.place() {
     // Between lines, nothing but the line's number is left from the line before.
-    :between_lines => self == Model {
-      has_markup: @has_markup,
-      catalog: @catalog,
-      reports: @reports,
-      state: @state,
-      line: @line,
-    }
+    :between_lines => self
+      == Model { config: @config, catalog: @catalog, reports: @reports, state: @state, line: @line }
     :before_message | :comment => @nesting == Nesting {}
     :text | :held | :tag => depth % 2 == 0 and depth <= max_depth
     :character => depth % 2 == Int(@around_character is :style) and depth <= max_depth
@@ -92,11 +88,11 @@ pub spec fn Model.is_sound(self) -> Bool {
   }
 }
 
-pub spec fn fresh(has_markup: Bool) -> Model { Model { has_markup } }
+pub spec fn fresh(config: Config) -> Model { Model { config } }
 
 // The result for a whole catalog.
-pub spec fn translate(has_markup: Bool, input: [u8]) -> Outcome {
-  fresh(has_markup).read_all(input).finish()
+pub spec fn translate(config: Config, input: [u8]) -> Outcome {
+  fresh(config).read_all(input).finish()
 }
 
 pub spec fn Model.finish(self) -> Outcome {
@@ -105,21 +101,21 @@ pub spec fn Model.finish(self) -> Outcome {
 }
 
 pub spec fn Model.read_all(self, input: [u8]) -> Model {
-  claim result.has_markup == @has_markup
+  claim result.config == @config
 
   if input.size == 0 { self } else { @read(input[0]).read_all(input[1..]) }
 }
 
 pub spec fn Model.read(self, byte: u8) -> Model {
   decreases @state.most_leaves()
-  claim result.has_markup == @has_markup
+  claim result.config == @config
 
   if @state.step(byte).action.leaves_byte() { @act(byte).read(byte) } else { @act(byte) }
 }
 
 // Takes one step of the state table.
 pub spec fn Model.act(self, byte: u8) -> Model {
-  claim result.has_markup == @has_markup
+  claim result.config == @config
   claim if @state.step(byte).action.leaves_byte() {
     result.state.most_leaves() < @state.most_leaves()
   }
@@ -198,7 +194,7 @@ pub spec fn Model.begin_character(self, byte: u8, from: State) -> Model {
 
 pub spec fn Model.hold(self, byte: u8) -> Model {
   next = Model { ..@pass_ascii(1), held: @held + [byte] }
-  if not @has_markup or held.is_too_long(next.held) { next.release() } else { next }
+  if not @config.has_markup or held.is_too_long(next.held) { next.release() } else { next }
 }
 
 pub spec fn Model.release(self) -> Model {
@@ -273,7 +269,7 @@ pub spec fn unclosed(line: Int, opened_at: [Int]) -> [Report] {
 
 pub spec fn Model.end_line(self, line_break: u8) -> Model {
   Model {
-    has_markup: @has_markup,
+    config: @config,
     catalog: @catalog + [line_break],
     reports: @reports + unclosed(@line, @nesting.columns()),
     state: @state,
@@ -347,7 +343,7 @@ pub proof fn reads_kept_run(model: Model, run: [u8]) {
 
 pub proof fn reads_accented_run(model: Model, run: [u8]) {
   require model.state is :text and model.held == []
-  require every byte in run { syntax.is_only_accented(byte, model.has_markup) }
+  require every byte in run { syntax.is_only_accented(byte, model.config.has_markup) }
   claim model.read_all(run)
     == model.write(accents.accented(run)).pass_ascii(run.size).lengthen(run.size)
 

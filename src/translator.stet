@@ -1,5 +1,6 @@
 // Runs the state table over a catalog that arrives in pieces, and writes the test catalog.
 import ./columns { Awaited }
+import ./config { Config }
 import ./counts
 import ./growth
 import ./held { Held }
@@ -14,7 +15,7 @@ import ./syntax { State, Step }
 const max_action_bytes = 4
 
 pub type Translator {
-  has_markup: Bool,
+  config: Config,
   output: Output,
   nesting: Nesting,
   state: State = :line_start,
@@ -34,7 +35,7 @@ pub type Translator {
 
 pub spec fn Translator.model(self) -> Model {
   Model {
-    has_markup: @has_markup,
+    config: @config,
     catalog: @output.contents(),
     reports: @reported,
     nesting: @nesting.model(),
@@ -52,10 +53,10 @@ pub spec fn Translator.model(self) -> Model {
   }
 }
 
-pub fn Translator.new(has_markup: Bool) -> Translator {
-  claim result.model() == model.fresh(has_markup)
+pub fn Translator.new(config: Config) -> Translator {
+  claim result.model() == model.fresh(config)
 
-  Translator { has_markup, output: Output.new(), nesting: Nesting.new() }
+  Translator { config, output: Output.new(), nesting: Nesting.new() }
 }
 
 // Translates the next piece of the catalog, which may be cut anywhere. All of its output has been
@@ -307,7 +308,7 @@ fn Translator.accent_run(edit self, input: [u8]) -> Size {
   claim @model().read_all(input[result..]) == (old self).model().read_all(input)
   claim if (old self).model().is_sound() { @model().is_sound() }
 
-  has_markup = @has_markup
+  has_markup = @config.has_markup
   taken = @output.accent_while(input, byte => syntax.is_only_accented(byte, has_markup))
   proof model.reads_accented_run((old self).model(), input[..taken])
   proof model.reads_in_two((old self).model(), input, taken)
@@ -339,7 +340,7 @@ fn Translator.hold<E>(edit self, byte: u8, write: fn([u8]) fails E) {
 
   @held.push(byte)
   @pass_ascii(1)
-  if not @has_markup or @held.is_too_long() { @release(write) }
+  if not @config.has_markup or @held.is_too_long() { @release(write) }
 }
 
 fn Translator.release<E>(edit self, write: fn([u8]) fails E) {

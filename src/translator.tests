@@ -3,7 +3,9 @@ import tasks
 import ./plain { Outcome }
 
 fn run(input: [u8], has_markup: Bool = false, piece_size: Int = 1 << 20) -> Outcome {
-  var translator = Translator.new(has_markup), catalog = List<u8>(), reports = List<Report>()
+  var translator = Translator.new(Config { has_markup })
+  var catalog = List<u8>()
+  var reports = List<Report>()
   for piece in input.chunks(piece_size) {
     translator.feed(piece, bytes => catalog.extend(bytes), report => reports.push(report))
   }
@@ -246,7 +248,7 @@ const sample: Text = "\u{FEFF} # \{é\r\n"
 
 // So changing each of its bytes tries every cell of the table.
 test "the sample passes through every state" {
-  var translator = Translator.new(true), seen = Set<State>()
+  var translator = Translator.new(Config { has_markup: true }), seen = Set<State>()
   for byte in sample.bytes {
     seen.add(translator.state)
     translator.feed([byte], _ => {}, _ => {})
@@ -276,7 +278,7 @@ test "the result is the same wherever the output buffer fills" {
 
 test "a message of 8 MB is translated in 1 MB of memory" {
   written = tasks.isolated(limits: tasks.Limits { memory: 1 << 20 }, () => {
-    var translator = Translator.new(false), size = 0
+    var translator = Translator.new(Config {}), size = 0
     piece = "a".repeat(1000)
     translator.feed("k=", bytes => { size += bytes.size }, _ => {})
     for _ in 0..8000 {

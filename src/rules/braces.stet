@@ -1,5 +1,6 @@
 // Proves what holds of any line, however malformed, by pairing its braces without the state table.
 import /src/columns { Awaited }
+import /src/config { Config }
 import /src/model { Model, Report, fresh, translate }
 import /src/syntax { State }
 import ./lines { is_line_break }
@@ -57,44 +58,42 @@ spec fn about_braces(reports: [Report]) -> [Report] {
 }
 
 // The braces that a line leaves open, and no others, are each reported once, where they opened.
-pub proof fn unclosed_braces_are_reported(has_markup: Bool, line: [u8]) {
+pub proof fn unclosed_braces_are_reported(config: Config, line: [u8]) {
   require every byte in line { not is_line_break(byte) }
-  claim about_braces(translate(has_markup, line).reports)
+  claim about_braces(translate(config, line).reports)
     == outermost(open_braces(line))
       .map(column => Report { line: 1, column, problem: :unclosed_brace })
 
-  reading_follows(has_markup, line)
-  end_reports(fresh(has_markup).read_all(line))
+  reading_follows(config, line)
+  end_reports(fresh(config).read_all(line))
 }
 
 // A byte is copied as it is if it's in a comment or a key, follows a backslash, or comes after a
 // mistake. So is one that's inside an odd number of braces, as all names and selectors are.
-pub proof fn only_text_is_changed(has_markup: Bool, start: [u8], byte: u8) {
+pub proof fn only_text_is_changed(config: Config, start: [u8], byte: u8) {
   require every earlier in start + [byte] { not is_line_break(earlier) }
 
-  spec so_far = fresh(has_markup).read_all(start)
+  spec so_far = fresh(config).read_all(start)
   claim if is_comment(start)
       or not start.has('=')
       or escapes_next(start)
       or so_far.reports.size > 0
       or open_braces(start).size % 2 == 1 {
-    fresh(has_markup).read_all(start + [byte]).catalog == so_far.catalog + [byte]
+    fresh(config).read_all(start + [byte]).catalog == so_far.catalog + [byte]
   }
 
-  reading_follows(has_markup, start)
-  model.reads_last(fresh(has_markup), start + [byte])
+  reading_follows(config, start)
+  model.reads_last(fresh(config), start + [byte])
   read_copies(so_far, byte)
 }
 
 // What has been written for the start of the input is in the result, whatever follows.
-pub proof fn output_is_never_taken_back(has_markup: Bool, start: [u8], rest: [u8]) {
-  claim fresh(has_markup)
-    .read_all(start).catalog
-    .is_prefix_of(translate(has_markup, start + rest).catalog)
+pub proof fn output_is_never_taken_back(config: Config, start: [u8], rest: [u8]) {
+  claim fresh(config).read_all(start).catalog.is_prefix_of(translate(config, start + rest).catalog)
 
-  model.reads_joined(fresh(has_markup), start, rest)
-  reading_appends(fresh(has_markup).read_all(start), rest)
-  read_appends(fresh(has_markup).read_all(start + rest), '\n')
+  model.reads_joined(fresh(config), start, rest)
+  reading_appends(fresh(config).read_all(start), rest)
+  read_appends(fresh(config).read_all(start + rest), '\n')
 }
 
 // The rest of this file is the proof.
@@ -205,15 +204,15 @@ proof fn read_pairs_braces(current: Model, byte: u8) {
   if current.state.step(byte).action.leaves_byte() { read_pairs_braces(current.act(byte), byte) }
 }
 
-proof fn reading_follows(has_markup: Bool, start: [u8]) {
+proof fn reading_follows(config: Config, start: [u8]) {
   require every byte in start { not is_line_break(byte) }
-  claim follows(fresh(has_markup).read_all(start), start)
+  claim follows(fresh(config).read_all(start), start)
 
   if start.last() is some(last) {
     before = start[..start.size - 1]
-    reading_follows(has_markup, before)
-    model.reads_last(fresh(has_markup), start)
-    read_follows(fresh(has_markup).read_all(before), before, last)
+    reading_follows(config, before)
+    model.reads_last(fresh(config), start)
+    read_follows(fresh(config).read_all(before), before, last)
   }
 }
 

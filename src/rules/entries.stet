@@ -1,5 +1,6 @@
 // Proves that every well-formed line is accepted, and translated as grammar.stet says.
 import /src/accents
+import /src/config { Config }
 import /src/growth
 import /src/keywords
 import /src/model { Model, Nesting, Outcome, Scope, reads_joined, reads_kept_run, fresh, translate }
@@ -14,17 +15,17 @@ import ./grammar {
 import ./lines { is_line_break }
 import ./lookahead { end_settles, settled }
 
-pub proof fn entries_are_translated(has_markup: Bool, mark: [u8], entry: Entry) {
-  require mark == [] or mark == byte_order_mark, entry.is_well_formed(has_markup)
-  claim translate(has_markup, mark + entry.source())
+pub proof fn entries_are_translated(config: Config, mark: [u8], entry: Entry) {
+  require mark == [] or mark == byte_order_mark, entry.is_well_formed(config.has_markup)
+  claim translate(config, mark + entry.source())
     == Outcome { catalog: mark + entry.translated().source(), reports: [] }
 
   head = mark + entry.key.source() + ['='] + entry.blanks
   message = source_of(entry.message)
-  before = fresh(has_markup).read_all(head)
+  before = fresh(config).read_all(head)
   opened = Model { ..before.write("["), state: :text }
-  reads_head(has_markup, mark, entry)
-  reads_joined(fresh(has_markup), head, message)
+  reads_head(config, mark, entry)
+  reads_joined(fresh(config), head, message)
   prove mark + entry.source() == head + message
   prove before.read_all(message).read('\n') == opened.read_all(message).read('\n') by {
     if message.size > 0 { prove before.read(message[0]) == opened.read(message[0]) }
@@ -42,15 +43,15 @@ pub proof fn entries_are_translated(has_markup: Bool, mark: [u8], entry: Entry) 
 }
 
 // A blank line or a comment is copied, and never reported.
-pub proof fn comments_are_copied(has_markup: Bool, mark: [u8], indent: [u8], comment: [u8]) {
+pub proof fn comments_are_copied(config: Config, mark: [u8], indent: [u8], comment: [u8]) {
   require mark == [] or mark == byte_order_mark, is_blank(indent)
   require comment == [] or comment[0] == '#', every byte in comment { not is_line_break(byte) }
 
   spec line = mark + indent + comment
-  claim translate(has_markup, line) == Outcome { catalog: line, reports: [] }
+  claim translate(config, line) == Outcome { catalog: line, reports: [] }
 
-  reads_mark(has_markup, mark)
-  marked = fresh(has_markup).read_all(mark)
+  reads_mark(config, mark)
+  marked = fresh(config).read_all(mark)
   if indent.size > 0 { reads_kept_run(marked.read(indent[0]), indent[1..]) }
   indented = marked.read_all(indent)
   prove copies(marked, indent) and indented.state is :line_start | :indent
@@ -58,8 +59,8 @@ pub proof fn comments_are_copied(has_markup: Bool, mark: [u8], indent: [u8], com
   last = indented.read_all(comment)
   prove copies(indented, comment) and last.state is :line_start | :indent | :comment
   prove wrote(last, last.read('\n'), "\n")
-  reads_joined(fresh(has_markup), mark, indent)
-  reads_joined(fresh(has_markup), mark + indent, comment)
+  reads_joined(fresh(config), mark, indent)
+  reads_joined(fresh(config), mark + indent, comment)
 }
 
 // The rest of this file is the proof. It has a lemma for each piece of the grammar.
@@ -100,12 +101,11 @@ proof fn source_of_padded(parts: [Part], has_count: Bool) {
   grammar.source_of_characters(padding)
 }
 
-proof fn reads_mark(has_markup: Bool, mark: [u8]) {
+proof fn reads_mark(config: Config, mark: [u8]) {
   require mark == [] or mark == byte_order_mark
-  claim copies(fresh(has_markup), mark)
-    and fresh(has_markup).read_all(mark).state is :line_start | :indent
+  claim copies(fresh(config), mark) and fresh(config).read_all(mark).state is :line_start | :indent
 
-  unfold fresh(has_markup).read_all(mark) 4
+  unfold fresh(config).read_all(mark) 4
 }
 
 proof fn reads_comment(from: Model, text: [u8]) {
@@ -115,23 +115,22 @@ proof fn reads_comment(from: Model, text: [u8]) {
   if text.size > 0 { reads_comment(from.read(text[0]), text[1..]) }
 }
 
-proof fn reads_head(has_markup: Bool, mark: [u8], entry: Entry) {
-  require mark == [] or mark == byte_order_mark, entry.is_well_formed(has_markup)
+proof fn reads_head(config: Config, mark: [u8], entry: Entry) {
+  require mark == [] or mark == byte_order_mark, entry.is_well_formed(config.has_markup)
 
   spec head = mark + entry.key.source() + ['='] + entry.blanks
-  claim copies(fresh(has_markup), head)
-    and fresh(has_markup).read_all(head).state is :before_message
+  claim copies(fresh(config), head) and fresh(config).read_all(head).state is :before_message
 
   key = entry.key.source()
-  marked = fresh(has_markup).read_all(mark)
+  marked = fresh(config).read_all(mark)
   indented = Model { ..marked, state: :indent }
-  reads_mark(has_markup, mark)
+  reads_mark(config, mark)
   prove marked.read(key[0]) == indented.read(key[0])
   prove marked.read_all(key) == indented.read_all(key)
   reads_name(indented, entry.key)
   reads_kept_run(marked.read_all(key).read('='), entry.blanks)
-  reads_joined(fresh(has_markup), mark, key)
-  reads_around(fresh(has_markup), mark + key, '=', entry.blanks)
+  reads_joined(fresh(config), mark, key)
+  reads_around(fresh(config), mark + key, '=', entry.blanks)
 }
 
 proof fn reads_message_end(from: Model) {
@@ -222,7 +221,7 @@ proof fn reads_opening(from: Model) {
 
 // The model once it has read a head, and checked its kind.
 spec fn after_head(from: Model, head: Head) -> Model {
-  claim result.has_markup == from.has_markup
+  claim result.config == from.config
 
   start = ['{'] + head.name.source() + [','] + head.kind.before + head.kind.word
   Model { ..from.read_all(start), state: :after_kind }.end_kind().read_all(head.kind.after)
@@ -390,7 +389,7 @@ proof fn reads_branch_end(from: Model) {
 
 proof fn reads_branch(from: Model, branch: Branch) {
   require is_in_choice(from),
-    branch.is_well_formed(from.has_markup, is_in_select(from), from.nesting.depth + 1)
+    branch.is_well_formed(from.config.has_markup, is_in_select(from), from.nesting.depth + 1)
   decreases (64 - from.nesting.depth, 0, 0)
 
   spec to = from.read_all(branch.source())
@@ -411,7 +410,7 @@ proof fn reads_branch(from: Model, branch: Branch) {
 proof fn reads_branches(from: Model, branches: [Branch]) {
   require is_in_choice(from),
     every branch in branches {
-      branch.is_well_formed(from.has_markup, is_in_select(from), from.nesting.depth + 1)
+      branch.is_well_formed(from.config.has_markup, is_in_select(from), from.nesting.depth + 1)
     }
 
   decreases (64 - from.nesting.depth, 1, branches.size)
@@ -553,7 +552,7 @@ proof fn reads_choice_end(from: Model, blanks: [u8]) {
 proof fn reads_choice(from: Model, head: Head, offset: Spaced?, branches: [Branch], blanks: [u8]) {
   spec choice = Part.choice(head, offset, branches, blanks)
 
-  require is_in_text(from), choice.is_well_formed(from.has_markup, from.nesting.depth)
+  require is_in_text(from), choice.is_well_formed(from.config.has_markup, from.nesting.depth)
   decreases (64 - from.nesting.depth, 0, 0)
 
   claim translates(from, choice)
@@ -629,7 +628,7 @@ spec fn in_new_tag(from: Model) -> Model {
 }
 
 proof fn reads_tag_start(from: Model, rest: [u8]) {
-  require is_in_text(from), from.has_markup, grammar.opens_tag(rest)
+  require is_in_text(from), from.config.has_markup, grammar.opens_tag(rest)
   claim from.read('<').read_all(rest) == in_new_tag(from).read_all(rest)
 
   prove from.read('<') == Model { ..from.pass_ascii(1), state: :after_angle, held: ['<'] }
@@ -638,7 +637,8 @@ proof fn reads_tag_start(from: Model, rest: [u8]) {
 }
 
 proof fn reads_tag(from: Model, inside: [Part]) {
-  require is_in_text(from), Part.tag(inside).is_well_formed(from.has_markup, from.nesting.depth)
+  require is_in_text(from),
+    Part.tag(inside).is_well_formed(from.config.has_markup, from.nesting.depth)
   claim passes_over(from, Part.tag(inside).source())
 
   reads_tag_start(from, source_of(inside))
@@ -650,7 +650,7 @@ proof fn reads_tag(from: Model, inside: [Part]) {
 proof fn reads_entity(from: Model, has_number_sign: Bool, name: [u8]) {
   spec entity = Part.entity(has_number_sign, name)
 
-  require is_in_text(from), entity.is_well_formed(from.has_markup, from.nesting.depth)
+  require is_in_text(from), entity.is_well_formed(from.config.has_markup, from.nesting.depth)
 
   claim translates(from, entity)
 
@@ -659,7 +659,7 @@ proof fn reads_entity(from: Model, has_number_sign: Bool, name: [u8]) {
 }
 
 proof fn reads_part(from: Model, part: Part) {
-  require is_in_text(from), part.is_well_formed(from.has_markup, from.nesting.depth)
+  require is_in_text(from), part.is_well_formed(from.config.has_markup, from.nesting.depth)
   decreases (64 - from.nesting.depth, 1, 0)
   claim translates(from, part)
 
@@ -676,8 +676,11 @@ proof fn reads_part(from: Model, part: Part) {
 
 proof fn reads_parts(from: Model, parts: [Part]) {
   require is_in_text(from),
-    every part in parts { part.is_well_formed(from.has_markup, from.nesting.depth) }
-  require not from.has_markup or grammar.hides_no_markup(parts)
+    every part in parts {
+      part.is_well_formed(from.config.has_markup, from.nesting.depth)
+    }
+
+  require not from.config.has_markup or grammar.hides_no_markup(parts)
   decreases (64 - from.nesting.depth, 2, parts.size)
 
   spec to = settled(from.read_all(source_of(parts)))

@@ -1,4 +1,5 @@
 // Proves that each line is translated by itself, so that no message can damage another.
+import /src/config { Config }
 import /src/model { Model, Outcome, Report, fresh, translate }
 
 pub spec fn is_line_break(byte: u8) -> Bool { byte is '\r' | '\n' }
@@ -16,43 +17,42 @@ spec fn moved_down(reports: [Report], lines: Int) -> [Report] {
 
 // Whatever some lines hold, what follows them gets the output and the reports that it would get
 // alone, with only its line numbers changed.
-pub proof fn lines_are_independent(has_markup: Bool, lines: [u8], rest: [u8]) {
+pub proof fn lines_are_independent(config: Config, lines: [u8], rest: [u8]) {
   require lines.last() == '\n' or (lines.last() == '\r' and rest.first() != '\n')
-  claim translate(has_markup, lines + rest).catalog
-    == translate(has_markup, lines).catalog + translate(has_markup, rest).catalog
-  claim translate(has_markup, lines + rest).reports
-    == translate(has_markup, lines).reports
-      + moved_down(translate(has_markup, rest).reports, line_breaks(lines))
+  claim translate(config, lines + rest).catalog
+    == translate(config, lines).catalog + translate(config, rest).catalog
+  claim translate(config, lines + rest).reports
+    == translate(config, lines).reports
+      + moved_down(translate(config, rest).reports, line_breaks(lines))
 
-  earlier = Earlier { outcome: translate(has_markup, lines), lines: line_breaks(lines) }
-  whole_lines_end_afresh(has_markup, lines)
-  model.reads_joined(fresh(has_markup), lines, rest)
-  prove fresh(has_markup).read_all(lines).read_all(rest).finish()
-      == earlier.then(fresh(has_markup)).read_all(rest).finish() by {
+  earlier = Earlier { outcome: translate(config, lines), lines: line_breaks(lines) }
+  whole_lines_end_afresh(config, lines)
+  model.reads_joined(fresh(config), lines, rest)
+  prove fresh(config).read_all(lines).read_all(rest).finish()
+      == earlier.then(fresh(config)).read_all(rest).finish() by {
     if rest.size > 0 {
-      prove fresh(has_markup).read_all(lines).read(rest[0])
-        == earlier.then(fresh(has_markup)).read(rest[0])
+      prove fresh(config).read_all(lines).read(rest[0]) == earlier.then(fresh(config)).read(rest[0])
     }
   }
 
-  reading_ignores(earlier, fresh(has_markup), rest)
-  read_ignores(earlier, fresh(has_markup).read_all(rest), '\n')
-  model.reading_keeps_it_sound(fresh(has_markup), rest)
-  line_break_is_last(fresh(has_markup).read_all(rest), '\n')
+  reading_ignores(earlier, fresh(config), rest)
+  read_ignores(earlier, fresh(config).read_all(rest), '\n')
+  model.reading_keeps_it_sound(fresh(config), rest)
+  line_break_is_last(fresh(config).read_all(rest), '\n')
 }
 
 // A line's break comes through as it is, and changes nothing else.
-pub proof fn line_breaks_are_kept(has_markup: Bool, line: [u8], ending: [u8]) {
+pub proof fn line_breaks_are_kept(config: Config, line: [u8], ending: [u8]) {
   require every byte in line { not is_line_break(byte) }
   require ending == "\n".bytes or ending == "\r".bytes or ending == "\r\n".bytes
-  claim translate(has_markup, line + ending).catalog == translate(has_markup, line).catalog + ending
-  claim translate(has_markup, line + ending).reports == translate(has_markup, line).reports
+  claim translate(config, line + ending).catalog == translate(config, line).catalog + ending
+  claim translate(config, line + ending).reports == translate(config, line).reports
 
-  last = fresh(has_markup).read_all(line)
-  counts_lines(has_markup, line)
-  model.reading_keeps_it_sound(fresh(has_markup), line)
-  model.reads_joined(fresh(has_markup), line, ending)
-  whole_lines_end_afresh(has_markup, line + ending)
+  last = fresh(config).read_all(line)
+  counts_lines(config, line)
+  model.reading_keeps_it_sound(fresh(config), line)
+  model.reads_joined(fresh(config), line, ending)
+  whole_lines_end_afresh(config, line + ending)
   line_break_is_last(last, '\n')
   line_break_is_last(last, '\r')
   breaks_are_alike(last)
@@ -134,31 +134,31 @@ proof fn read_counts_lines(before: Model, byte: u8) {
   if before.state.step(byte).action.leaves_byte() { read_counts_lines(before.act(byte), byte) }
 }
 
-proof fn counts_lines(has_markup: Bool, input: [u8]) {
-  spec after = fresh(has_markup).read_all(input)
+proof fn counts_lines(config: Config, input: [u8]) {
+  spec after = fresh(config).read_all(input)
   claim after.line == 1 + line_breaks(input)
   claim (after.state is :after_cr) == (input.last() == '\r')
   claim if input.last() == '\n' { after.state is :line_start }
 
   if input.last() is some(last) {
     before = input[..input.size - 1]
-    counts_lines(has_markup, before)
-    model.reads_last(fresh(has_markup), input)
-    model.reading_keeps_it_sound(fresh(has_markup), before)
-    read_counts_lines(fresh(has_markup).read_all(before), last)
+    counts_lines(config, before)
+    model.reads_last(fresh(config), input)
+    model.reading_keeps_it_sound(fresh(config), before)
+    read_counts_lines(fresh(config).read_all(before), last)
   }
 }
 
-proof fn whole_lines_end_afresh(has_markup: Bool, lines: [u8]) {
+proof fn whole_lines_end_afresh(config: Config, lines: [u8]) {
   require lines.last() is some(last) and is_line_break(last)
-  claim fresh(has_markup).read_all(lines) == Model {
-    has_markup,
-    catalog: translate(has_markup, lines).catalog,
-    reports: translate(has_markup, lines).reports,
+  claim fresh(config).read_all(lines) == Model {
+    config,
+    catalog: translate(config, lines).catalog,
+    reports: translate(config, lines).reports,
     line: 1 + line_breaks(lines),
     state: if lines.last() == '\r' { :after_cr } else { :line_start },
   }
 
-  counts_lines(has_markup, lines)
-  model.reading_keeps_it_sound(fresh(has_markup), lines)
+  counts_lines(config, lines)
+  model.reading_keeps_it_sound(fresh(config), lines)
 }

@@ -4,7 +4,7 @@ import ./grammar { Part, ends_entity, entity_start, is_entity_byte, makes_entity
 
 // The model once what it holds has turned out to be text.
 pub spec fn settled(current: Model) -> Model {
-  claim result.has_markup == current.has_markup
+  claim result.config == current.config
 
   if current.state.place() is :held { current.release() } else { current }
 }
@@ -17,17 +17,17 @@ pub proof fn end_settles(current: Model, byte: u8) {
 // After a `<` or a `&` that doesn't begin markup, the rest is read as if nothing had been held.
 pub proof fn other_bytes_are_text(from: Model, part: Part, rest: [u8]) {
   require from.state is :text, from.held == [], part.is_byte('<') or part.is_byte('&')
-  require not from.has_markup or not part.begins_markup(rest)
+  require not from.config.has_markup or not part.begins_markup(rest)
 
   spec after = from.read_all(part.source())
   claim settled(after.read_all(rest)) == settled(settled(after).read_all(rest))
 
   prove after == from.read(part.source()[0])
-  if from.has_markup { holding_changes_nothing(after, rest) }
+  if from.config.has_markup { holding_changes_nothing(after, rest) }
 }
 
 pub proof fn holds_entity(from: Model, has_number_sign: Bool, name: [u8]) {
-  require from.state is :text, from.held == [], from.has_markup
+  require from.state is :text, from.held == [], from.config.has_markup
   require 1 <= name.size <= 31, every byte in name { is_entity_byte(byte) }
 
   spec held = entity_start(has_number_sign) + name
@@ -43,7 +43,7 @@ pub proof fn holds_entity(from: Model, has_number_sign: Bool, name: [u8]) {
 }
 
 proof fn holds_entity_start(from: Model, has_number_sign: Bool) {
-  require from.state is :text, from.held == [], from.has_markup
+  require from.state is :text, from.held == [], from.config.has_markup
 
   spec held = entity_start(has_number_sign)
   claim from.read_all(held) == Model {
