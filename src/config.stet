@@ -1,2 +1,4 @@
 // What the command line chooses about a translation.
-pub data Config { has_markup: Bool = false }
+import ./padding { Pad }
+
+pub data Config { has_markup: Bool = false, pad: Pad = padding.tilde }

@@ -1,21 +1,24 @@
-// pseudoloc [--markup] [FILE]
+// pseudoloc [--markup] [--pad C] [FILE]
 //
 // Writes the test catalog to standard output, and reports malformed messages on standard error.
 import cli
 import io
+import system
 import ./config { Config }
 import ./counts
 import ./model
+import ./padding { Pad }
 import ./problems { Report }
 import ./translator { Translator }
 
 // Makes a catalog's messages longer and accented, to test an app's layout.
 data Options {
   markup: Bool,           // copy tags such as <b> and entities such as &amp;
+  pad: Text = "~",        // the character to pad with: any one code point
   file: cli.FileOrDash?,  // the catalog, which is standard input by default
 }
 
-Options is cli.Cli { file as "FILE" }
+Options is cli.Cli { pad as "--pad C", file as "FILE" }
 
 type OutputLost { cause: io.Error }
 
@@ -78,7 +81,11 @@ fn main() -> u8 {
   claim never panics except [counts.add]
 
   options = cli.read<Options>("pseudoloc") catch e { return cli.report(e) }
-  config = Config { has_markup: options.markup }
+  pad = Pad.from_utf8(system.raw_name_bytes(options.pad)) else return cli.report(
+    cli.invalid("pseudoloc", "--pad has to be exactly one code point, in UTF-8")
+  )
+
+  config = Config { has_markup: options.markup, pad }
   var reporter = Reporter { source: options.file?.text() else "-" }
   _ = translate(options.file, config, edit reporter) catch e {
     reporter.flush()

@@ -106,6 +106,72 @@ test "mistakes in tags are reported" with scenarios {
   })
 }
 
+test "--pad chooses the padding, which isn't accented, and leaves a ~ of text" with scenarios {
+  input = lines([
+    "# About ~5 lines",
+    "save = Save",
+    `welcome = Welcome back, {name}!`,
+    "eta = ~5 min",
+    "none =",
+  ])
+  stdout = lines([
+    "# About ~5 lines",
+    "save = [ŠåṽéWWWW]",
+    `welcome = [Ŵéļçöṁé ƀåçķ, {name}!WWWWWWW WWW]`,
+    "eta = [~5 ṁîñWWWWWW]",
+    "none =[]",
+  ])
+  with_tool(() => {
+    expect run_command("--pad W", input: input) == CommandResult { stdout }
+    expect run_command("--pad '~'", input: "save = Save all\n")
+      == CommandResult { stdout: "save = [Šåṽé åļļ~~~~~~~~]\n" }
+    expect run_command("--pad - good") == CommandResult { stdout: "ok = [ÖĶ--]\n" }
+  })
+}
+
+test "a pad of several bytes counts as one" with scenarios {
+  input = `cart = {n, plural, one {# item} other {{g, select, other {Their}} # items}} left`
+    + "\r\nhint = Choose a delivery address\r\n"
+  stdout = `cart = [{n, plural, one {# îţéṁ語語語語語} `
+    + `other {{g, select, other {Ţĥéîŕ語語語語語}} # îţéṁš語語語語語語語}} ļéƒţ語語語語語]`
+    + "\r\nhint = [Çĥööšé å ďéļîṽéŕý åďďŕéšš語語語語語語語 語語語語語語語 語]\r\n"
+  with_tool(() => {
+    scenarios.write_file("shop.messages", input)
+    expect run_command("--pad 語 shop.messages") == CommandResult { stdout }
+  })
+}
+
+test "--pad works with --markup" with scenarios {
+  input = lines([
+    `terms = <a href="/~shop">Terms &amp; more</a>`,
+    `cart = {n, plural, other {<b>#</b>&nbsp;items}}`,
+  ])
+  stdout = lines([
+    `terms = [<a href="/~shop">Ţéŕṁš &amp; ṁöŕé</a>WWWWWWW WWW]`,
+    `cart = [{n, plural, other {<b>#</b>&nbsp;îţéṁšWWWWWW}}]`,
+  ])
+  with_tool(() => {
+    expect run_command("--markup --pad W", input: input) == CommandResult { stdout }
+  })
+}
+
+test "--pad pads the branches before a mistake" with scenarios {
+  input = lines([`a = {g, select, male {He}} won`, `b = Goodbye, {name`]) + "ok = OK"
+  stdout = lines([`a = [{g, select, male {Ĥé😀😀}} won`, `b = [Ĝööďƀýé, {name`]) + "ok = [ÖĶ😀😀]"
+  stderr = lines(["-:1:5: this choice has no 'other' branch", `-:2:14: this '{' is never closed`])
+  with_tool(() => {
+    expect run_command("--pad 😀", input: input) == CommandResult { exit_code: 1, stdout, stderr }
+  })
+}
+
+test "--pad refuses what isn't one code point" with scenarios {
+  value = each("''", "WW", "e\u{301}", `'\n'`, "")
+  with_tool(() => {
+    refused = run_command("--pad {value}", input: "save = Save\n")
+    expect refused.exit_code == 2 and refused.stdout == "" and refused.stderr.contains("--pad")
+  })
+}
+
 test "a missing file or a wrong command line exits with 2" with scenarios {
   with_tool(() => {
     expect run_command("x")

@@ -7,7 +7,6 @@ import ./growth
 import ./held
 import ./keywords { Choice, Word }
 import ./nesting { max_depth }
-import ./output
 import ./problems { Problem }
 import ./syntax { State, Step }
 
@@ -260,7 +259,7 @@ pub spec fn Model.close_choice(self) -> Model {
 }
 
 pub spec fn Model.pad(self) -> Model {
-  @write(output.filler(growth.promised(@nesting.innermost.visible_length)))
+  @write(@config.pad.filler(growth.promised(@nesting.innermost.visible_length)))
 }
 
 pub spec fn unclosed(line: Int, opened_at: [Int]) -> [Report] {

@@ -1,20 +1,8 @@
 // A buffer of a fixed size for the test catalog.
 import ./accents
+import ./padding { Row, row_bytes }
 
 pub const capacity = 1 << 17
-
-// Padding comes in words, so that it can wrap as a translation would.
-const padding_word = "~~~~~~~ ".bytes.load_le64(0)
-const last_padding_word = "~~~~~~~~".bytes.load_le64(0)
-
-// This many characters of padding.
-pub spec fn filler(count: Int) -> [u8] {
-  require count >= 0
-  claim result.size == count
-  claim every byte in result { byte is '~' | ' ' }
-
-  if count > 8 { "~~~~~~~ ".bytes + filler(count - 8) } else { "~~~~~~~~".bytes[..count] }
-}
 
 pub type Output {
   bytes: Box<[u8; capacity]>,
@@ -117,30 +105,31 @@ pub fn Output.drop_last(edit self) {
   @size -= 1
 }
 
-// Writes exactly `count` characters, which may be more than the buffer holds. The last is never a
-// space, which a screen might trim.
-pub fn Output.pad<E>(edit self, count: Size, write: fn([u8]) fails E) {
-  claim if succeeds { @contents() == (old self).contents() + filler(count) }
+// Writes exactly `count` characters, which may be more than the buffer holds.
+pub fn Output.pad<E>(edit self, row: Row, count: Size, write: fn([u8]) fails E) {
+  claim if succeeds { @contents() == (old self).contents() + row.pad.filler(count) }
 
   var remaining = count
   while remaining > 8 {
-    invariant @contents() + filler(remaining) == (old self).contents() + filler(count)
+    invariant @contents() + row.pad.filler(remaining)
+      == (old self).contents() + row.pad.filler(count)
 
-    @put_word(padding_word, 8, write)
+    @make_room(row_bytes, write)
+    @put_word(row, 7)
+    @put(' ')
     remaining -= 8
   }
 
-  @put_word(last_padding_word, remaining, write)
+  @make_room(row_bytes, write)
+  @put_word(row, remaining)
 }
 
-// Stores all eight bytes, which is quicker than a loop, and keeps the first `count`.
-fn Output.put_word<E>(edit self, word: u64, count: Size, write: fn([u8]) fails E) {
-  require count <= 8
-  claim if succeeds {
-    @contents() == (old self).contents() + word.le_bytes()[..count]
-  }
+// Stores the whole row, which is quicker than a loop, and keeps the first `count` characters.
+fn Output.put_word(edit self, row: Row, count: Size) {
+  proved require count <= 8 and @room() >= row_bytes
+  claim @contents() == (old self).contents() + row.pad.spelling().repeat(count)
+  claim count == 8 or @room() > 0
 
-  @make_room(8, write)
-  @bytes.store_le64(@size, word)
-  @size += count
+  @bytes[@size..@size + row_bytes].copy_from(row.bytes)
+  @size += count * row.width
 }

@@ -4,7 +4,7 @@ import ./problems { Problem, Report }
 
 pub data Outcome { catalog: List<u8> = [], reports: List<Report> = [] }
 
-pub fn translate(input: [u8], has_markup: Bool = false) -> Outcome {
+pub fn translate(input: [u8], has_markup: Bool = false, pad: Char = '~') -> Outcome {
   var outcome = Outcome {}, at = 0, number = 1
   while at < input.size {
     end = at + (input[at..].find_where(byte => byte is '\r' | '\n') else input.size - at)
@@ -14,7 +14,7 @@ pub fn translate(input: [u8], has_markup: Bool = false) -> Outcome {
       at += 3
     }
 
-    translate_line(input[at..end], has_markup, number, edit outcome)
+    translate_line(input[at..end], has_markup, pad, number, edit outcome)
     outcome.catalog.extend(input[end..next])
     at = next
     number += 1
@@ -23,8 +23,8 @@ pub fn translate(input: [u8], has_markup: Bool = false) -> Outcome {
   outcome
 }
 
-fn translate_line(line: [u8], has_markup: Bool, number: Int, edit outcome: Outcome) {
-  var parser = Parser { line: copy line, has_markup }
+fn translate_line(line: [u8], has_markup: Bool, pad: Char, number: Int, edit outcome: Outcome) {
+  var parser = Parser { line: copy line, has_markup, pad }
   parser.blanks()
   if parser.peek() is none | some('#') { return outcome.catalog.extend(line) }
 
@@ -61,11 +61,20 @@ fn entity_size(text: [u8]) -> Int? {
   if is_name { inside.size + 2 } else { none }
 }
 
-fn padding(length: Int) -> Text {
+fn padding(pad: Char, length: Int) -> Text {
   bands = [(10, length), (15, 11), (20, 14), (30, 17), (50, 20), (70, 21)]
   count = bands.first_where(band => length <= band.0)?.1 else (length * 30 + 99) / 100
   words = max(count - 1, 0) / 8
-  "~~~~~~~ ".repeat(words) + "~".repeat(count - 8 * words)
+  ("~~~~~~~ ".repeat(words) + "~".repeat(count - 8 * words)).replace("~", escaped(pad))
+}
+
+fn escaped(pad: Char) -> Text {
+  match pad {
+    '{' | '}' | '#' | '\\' => "\\{pad}"
+    '\n' => `\n`
+    '\r' => `\u000D`
+    else => "{pad}"
+  }
 }
 
 const letters = "aAbBcCdDeEfFgGhHiIjJkKlLmMnNoOpPqQrRsStTuUvVwWxXyYzZ"
@@ -73,7 +82,7 @@ const lookalikes = "åÅƀƁçÇďÐéÉƒƑĝĜĥĤîÎĵĴķĶļĻṁṀñÑö
 
 type Stop = problem(Problem, Int) | ended_in_braces
 
-type Parser { line: List<u8>, has_markup: Bool, at: Int = 0, output: List<u8> = [] }
+type Parser { line: List<u8>, has_markup: Bool, pad: Char, at: Int = 0, output: List<u8> = [] }
 
 fn Parser.peek(self) -> u8? { @line.get(@at) }
 fn Parser.is_at(self, text: Str) -> Bool { @line[@at..].starts_with(text) }
@@ -142,7 +151,7 @@ fn Parser.branch(edit self, depth: Int, has_count: Bool) fails Stop {
 
   if depth == 0 and @peek() is not none { fail Stop.problem(:stray_brace, @at) }
   if depth > 0 and @peek() is none { fail Stop.ended_in_braces }
-  @output.extend(padding(length))
+  @output.extend(padding(@pad, length))
 }
 
 fn Parser.tag(edit self, depth: Int) fails Stop {

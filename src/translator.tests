@@ -1,9 +1,16 @@
 import random
 import tasks
+import ./padding { Pad }
 import ./plain { Outcome }
 
-fn run(input: [u8], has_markup: Bool = false, piece_size: Int = 1 << 20) -> Outcome {
-  var translator = Translator.new(Config { has_markup })
+fn run(
+  input: [u8],
+  has_markup: Bool = false,
+  piece_size: Int = 1 << 20,
+  pad: Char = '~',
+) -> Outcome {
+  config = Config { has_markup, pad: Pad.from_utf8("{pad}") else panic("a Char is a code point") }
+  var translator = Translator.new(config)
   var catalog = List<u8>()
   var reports = List<Report>()
   for piece in input.chunks(piece_size) {
@@ -35,6 +42,19 @@ test "a message is accented, padded and bracketed" {
 test "padding comes in words, and doesn't end with a space" {
   expect translated("k=12345678") == "k=[12345678~~~~~~~~]"
   expect translated("k=123456789") == "k=[123456789~~~~~~~ ~]"
+}
+
+fn padded_with(pad: Char) -> Text { run("k=12", pad: pad).catalog.utf8_lossy() }
+
+test padded_with {
+  'W'  => "k=[12WW]"
+  ' '  => "k=[12  ]"
+  '{'  => `k=[12\{\{]`
+  '}'  => `k=[12\}\}]`
+  '#'  => `k=[12\#\#]`
+  '\\' => `k=[12\\\\]`
+  '\n' => `k=[12\n\n]`
+  '\r' => `k=[12\u000D\u000D]`
 }
 
 test "an escape or a character of several bytes is kept, and counts as one" {
@@ -268,11 +288,12 @@ test "the result is the same wherever the input is cut, or ends" {
 
 test "the result is the same wherever the output buffer fills" {
   has_markup = each(false, true)
+  pad = each('~', '語', '\r')
   input = sample + "z".repeat(20)
-  expected = plain.translate(input, has_markup).catalog
+  expected = plain.translate(input, has_markup, pad).catalog
   for room in 0..=expected.size {
     comment = "#".repeat(output.capacity - 1 - room) + "\n"
-    expect run(comment + input, has_markup).catalog == concat([comment, expected])
+    expect run(comment + input, has_markup, pad: pad).catalog == concat([comment, expected])
   }
 }
 
@@ -302,10 +323,11 @@ test "any byte in any place gives the plain version's result" {
 }
 
 test "every letter and length gives the plain version's result" {
+  pad = each('~', 'W', 'é', '語', '😀', '{', '\r')
   text = "abcdefghijklmnopqrstuvwxyz ABCDEFGHIJKLMNOPQRSTUVWXYZ".repeat(2)
   for length in 0..=text.size {
     input = nested(1, text[..length]) + text[length..]
-    expect run(input) == plain.translate(input)
+    expect run(input, pad: pad) == plain.translate(input, pad: pad)
   }
 }
 

@@ -35,5 +35,15 @@ fi
 expect_exit 2 "$PROGRAM" missing
 expect_text err 'no such file or folder'
 
+# A byte that isn't UTF-8 is no character, though the runtime passes it on as U+10FEFF. That
+# character itself is as good as any.
+expect_exit 2 "$PROGRAM" --pad "$(printf '\377')" in
+expect_text err --pad
+[ ! -s out ]
+private=$(printf '\364\217\273\277')
+expect_exit 0 "$PROGRAM" --pad "$private" in
+echo "ok = [ÖĶ$private$private]" | cmp - out
+
 expect_exit 0 "$PROGRAM" --help
 expect_text out usage
+expect_text out '--pad C'

@@ -4,7 +4,6 @@ import /src/config { Config }
 import /src/growth
 import /src/keywords
 import /src/model { Model, Nesting, Outcome, Scope, reads_joined, reads_kept_run, fresh, translate }
-import /src/output
 import /src/syntax { State }
 import ./braces { byte_order_mark }
 import ./grammar {
@@ -18,7 +17,7 @@ import ./lookahead { end_settles, settled }
 pub proof fn entries_are_translated(config: Config, mark: [u8], entry: Entry) {
   require mark == [] or mark == byte_order_mark, entry.is_well_formed(config.has_markup)
   claim translate(config, mark + entry.source())
-    == Outcome { catalog: mark + entry.translated().source(), reports: [] }
+    == Outcome { catalog: mark + entry.translated(config).source(), reports: [] }
 
   head = mark + entry.key.source() + ['='] + entry.blanks
   message = source_of(entry.message)
@@ -34,12 +33,12 @@ pub proof fn entries_are_translated(config: Config, mark: [u8], entry: Entry) {
   reads_parts(opened, entry.message)
   end_settles(opened.read_all(message), '\n')
   reads_message_end(settled(opened.read_all(message)))
-  source_of_padded(entry.message, false)
-  padding = output.filler(growth.promised(visible_length(entry.message, false)))
-  prove source_of(entry.translated().message)
-    == ['['] + accented(entry.message, false) + padding + [']']
+  source_of_padded(config, entry.message, false)
+  padding = config.pad.filler(growth.promised(visible_length(entry.message, false)))
+  prove source_of(entry.translated(config).message)
+    == ['['] + accented(config, entry.message, false) + padding + [']']
   prove opened.read_all(message).read('\n').catalog
-    == head + ['['] + accented(entry.message, false) + padding + [']', '\n']
+    == head + ['['] + accented(config, entry.message, false) + padding + [']', '\n']
 }
 
 // A blank line or a comment is copied, and never reported.
@@ -90,13 +89,13 @@ spec fn is_between_parts(current: Model) -> Bool {
     and current.nesting.outer.size == current.nesting.depth
 }
 
-spec fn accented(parts: [Part], has_count: Bool) -> [u8] {
-  source_of(parts.map(part => part.translated(has_count)))
+spec fn accented(config: Config, parts: [Part], has_count: Bool) -> [u8] {
+  source_of(parts.map(part => part.translated(config, has_count)))
 }
 
-proof fn source_of_padded(parts: [Part], has_count: Bool) {
-  spec padding = output.filler(growth.promised(visible_length(parts, has_count)))
-  claim source_of(padded(parts, has_count)) == accented(parts, has_count) + padding
+proof fn source_of_padded(config: Config, parts: [Part], has_count: Bool) {
+  spec padding = config.pad.filler(growth.promised(visible_length(parts, has_count)))
+  claim source_of(padded(config, parts, has_count)) == accented(config, parts, has_count) + padding
 
   grammar.source_of_characters(padding)
 }
@@ -136,7 +135,7 @@ proof fn reads_head(config: Config, mark: [u8], entry: Entry) {
 proof fn reads_message_end(from: Model) {
   require from.state is :text, from.nesting.depth == 0, from.nesting.outer == []
 
-  spec padding = output.filler(growth.promised(from.nesting.innermost.visible_length))
+  spec padding = from.config.pad.filler(growth.promised(from.nesting.innermost.visible_length))
   claim from.read('\n').catalog == from.catalog + padding + [']', '\n']
   claim from.read('\n').reports == from.reports
 }
@@ -382,7 +381,7 @@ proof fn reads_branch_end(from: Model) {
   require from.state is :text, from.nesting.depth > 0
 
   spec to = from.read('}')
-  spec padding = output.filler(growth.promised(from.nesting.innermost.visible_length))
+  spec padding = from.config.pad.filler(growth.promised(from.nesting.innermost.visible_length))
   claim wrote(from, to, padding + ['}']) and to.state is :before_selector
   claim to.nesting == from.nesting.close()
 }
@@ -393,7 +392,7 @@ proof fn reads_branch(from: Model, branch: Branch) {
   decreases (64 - from.nesting.depth, 0, 0)
 
   spec to = from.read_all(branch.source())
-  claim wrote(from, to, branch.translated(has_count_in(from)).source())
+  claim wrote(from, to, branch.translated(from.config, has_count_in(from)).source())
     and to.state is :before_selector
   claim to.nesting == noting_other(from.nesting, branch.selector.word == "other".bytes)
 
@@ -403,7 +402,7 @@ proof fn reads_branch(from: Model, branch: Branch) {
   at_end = inside.read_all(source_of(branch.parts))
   end_settles(at_end, '}')
   reads_branch_end(settled(at_end))
-  source_of_padded(branch.parts, has_count_in(from))
+  source_of_padded(from.config, branch.parts, has_count_in(from))
   reads_around(from, branch.selector.source(), '{', source_of(branch.parts))
 }
 
@@ -419,7 +418,7 @@ proof fn reads_branches(from: Model, branches: [Branch]) {
   claim wrote(
     from,
     to,
-    source_of_branches(branches.map(branch => branch.translated(has_count_in(from)))),
+    source_of_branches(branches.map(branch => branch.translated(from.config, has_count_in(from)))),
   )
   claim to.state is :before_selector
     and to.nesting == noting_other(from.nesting, has_other(branches))
@@ -435,7 +434,7 @@ proof fn reads_branches(from: Model, branches: [Branch]) {
 // The model translates a part, and counts its visible length.
 spec fn translates(from: Model, part: Part) -> Bool {
   to = settled(from.read_all(part.source()))
-  wrote(from, to, part.translated(has_count_in(from)).source())
+  wrote(from, to, part.translated(from.config, has_count_in(from)).source())
     and to.state is :text
     and (from.read_all(part.source()).state is :text or part.is_byte('<') or part.is_byte('&'))
     and to.nesting == from.lengthen(part.visible_length(has_count_in(from))).nesting
@@ -684,7 +683,7 @@ proof fn reads_parts(from: Model, parts: [Part]) {
   decreases (64 - from.nesting.depth, 2, parts.size)
 
   spec to = settled(from.read_all(source_of(parts)))
-  claim wrote(from, to, accented(parts, has_count_in(from))) and to.state is :text
+  claim wrote(from, to, accented(from.config, parts, has_count_in(from))) and to.state is :text
   claim to.nesting == from.lengthen(visible_length(parts, has_count_in(from))).nesting
 
   if parts.size > 0 {

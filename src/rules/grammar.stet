@@ -1,8 +1,9 @@
 // README.md's grammar as a tree, and what translating should do to it. None of this uses the state
 // table.
 import /src/accents
+import /src/config { Config }
 import /src/growth
-import /src/output
+import /src/padding { Pad }
 
 // A key, a name, a kind or a selector, with the spaces and tabs around it.
 pub spec data Spaced { before: List<u8>, word: List<u8>, after: List<u8> }
@@ -256,12 +257,17 @@ pub spec fn visible_length(parts: [Part], has_count: Bool) -> Int {
   parts.sum(part => part.visible_length(has_count))
 }
 
-pub spec fn Part.translated(self, has_count: Bool) -> Part {
+pub spec fn Part.translated(self, config: Config, has_count: Bool) -> Part {
   match self {
     :character(bytes) if bytes.size == 1 => :character(accents.lookalike(bytes[0]))
     :choice(head, offset, branches, blanks) => {
       has_count_inside = has_count or not head.is_select()
-      :choice(head, offset, branches.map(branch => branch.translated(has_count_inside)), blanks)
+      :choice(
+        head,
+        offset,
+        branches.map(branch => branch.translated(config, has_count_inside)),
+        blanks,
+      )
     }
     else => self
   }
@@ -269,21 +275,38 @@ pub spec fn Part.translated(self, has_count: Bool) -> Part {
 
 pub spec fn characters(ascii: [u8]) -> [Part] { ascii.map(byte => Part.character([byte])) }
 
-pub spec fn padded(parts: [Part], has_count: Bool) -> [Part] {
-  padding = output.filler(growth.promised(visible_length(parts, has_count)))
-  parts.map(part => part.translated(has_count)) + characters(padding)
+pub spec fn part_for(pad: Pad) -> Part {
+  spelling = pad.spelling()
+  if spelling[0] == '\\' { :escape(spelling[1..]) } else { :character(spelling) }
 }
 
-pub spec fn Branch.translated(self, has_count: Bool) -> Branch {
-  Branch { selector: @selector, parts: padded(@parts, has_count) }
+// Every eighth is a space, unless it's the last.
+pub spec fn in_words(part: Part, count: Int) -> [Part] {
+  require count >= 0
+
+  if count <= 8 { return [part].repeat(count) }
+  [part].repeat(7) + characters(" ") + in_words(part, count - 8)
 }
 
-pub spec fn Entry.translated(self) -> Entry {
-  Entry { ..self, message: characters("[") + padded(@message, false) + characters("]") }
+pub spec fn padding_of(config: Config, parts: [Part], has_count: Bool) -> [Part] {
+  in_words(part_for(config.pad), growth.promised(visible_length(parts, has_count)))
+}
+
+pub spec fn padded(config: Config, parts: [Part], has_count: Bool) -> [Part] {
+  parts.map(part => part.translated(config, has_count)) + padding_of(config, parts, has_count)
+}
+
+pub spec fn Branch.translated(self, config: Config, has_count: Bool) -> Branch {
+  Branch { selector: @selector, parts: padded(config, @parts, has_count) }
+}
+
+pub spec fn Entry.translated(self, config: Config) -> Entry {
+  Entry { ..self, message: characters("[") + padded(config, @message, false) + characters("]") }
 }
 
 // An example, to show that these definitions mean what they seem to.
 pub proof fn example() {
+  spec config = Config {}
   spec name = Spaced { before: [], word: "n".bytes, after: [] }
   spec branch = Branch {
     selector: Spaced { ..name, word: "other".bytes },
@@ -295,23 +318,25 @@ pub proof fn example() {
   spec entry = Entry { key: name, blanks: " ".bytes, message: [:character("a".bytes), plural] }
   claim entry.is_well_formed(false)
   claim entry.source() == `n= a{n,plural,other{#\t}}`.bytes
-  claim entry.translated().source() == `n= [å{n,plural,other{#\t~}}~]`.bytes
+  claim entry.translated(config).source() == `n= [å{n,plural,other{#\t~}}~]`.bytes
 
   tilde = Part.character("~".bytes)
-  prove padded(branch.parts, true) == branch.parts + [tilde]
-  prove plural.translated(false).source() == `{n,plural,other{#\t~}}`.bytes
-  prove Part.character("a".bytes).translated(false) == :character("å".bytes)
-  prove padded(entry.message, false) == [:character("å".bytes), plural.translated(false), tilde]
-  prove source_of(padded(entry.message, false))
-    == "å".bytes + plural.translated(false).source() + ['~']
-  prove source_of(entry.translated().message)
-    == ['['] + source_of(padded(entry.message, false)) + [']']
+  prove padded(config, branch.parts, true) == branch.parts + [tilde]
+  prove plural.translated(config, false).source() == `{n,plural,other{#\t~}}`.bytes
+  prove Part.character("a".bytes).translated(config, false) == :character("å".bytes)
+  prove padded(config, entry.message, false)
+    == [:character("å".bytes), plural.translated(config, false), tilde]
+  prove source_of(padded(config, entry.message, false))
+    == "å".bytes + plural.translated(config, false).source() + ['~']
+  prove source_of(entry.translated(config).message)
+    == ['['] + source_of(padded(config, entry.message, false)) + [']']
 }
 
 // A branch or a message grows by exactly what the table gives for its own visible length.
-pub proof fn grows_by_the_table(parts: [Part], has_count: Bool) {
+pub proof fn grows_by_the_table(config: Config, parts: [Part], has_count: Bool) {
   spec length = visible_length(parts, has_count)
-  claim visible_length(padded(parts, has_count), has_count) == length + growth.promised(length)
+  claim visible_length(padded(config, parts, has_count), has_count)
+    == length + growth.promised(length)
 }
 
 pub proof fn source_of_characters(ascii: [u8]) {
