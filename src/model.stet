@@ -258,9 +258,12 @@ pub spec fn Model.close_choice(self) -> Model {
   if choice.has_other { @close() } else { @reject(:missing_other, choice.column).close() }
 }
 
-pub spec fn Model.pad(self) -> Model {
-  @write(@config.pad.filler(growth.promised(@nesting.innermost.visible_length)))
+pub spec fn Model.filler(self) -> [u8] {
+  escapes_first = @config.has_markup and @config.pad.may_make_markup(@catalog.last())
+  @config.pad.filler(growth.promised(@nesting.innermost.visible_length), escapes_first)
 }
+
+pub spec fn Model.pad(self) -> Model { @write(@filler()) }
 
 pub spec fn unclosed(line: Int, opened_at: [Int]) -> [Report] {
   opened_at.map(column => Report { line, column, problem: :unclosed_brace })

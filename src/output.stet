@@ -8,7 +8,9 @@ pub type Output {
   bytes: Box<[u8; capacity]>,
   size: Size = 0,
   pub readonly flushed: ProofOnly<List<u8>> = proof_only([]),  // All that was passed to `write`.
+  last_flushed: u8? = none,
 } where size <= capacity
+  claim @last_flushed == @flushed.last()
 
 // All that has been written, whether or not it has been flushed.
 pub spec fn Output.contents(self) -> [u8] { @flushed + @bytes[..@size] }
@@ -21,11 +23,18 @@ pub fn Output.new() -> Output {
   Output { bytes: Box.of([u8(0); capacity]) }
 }
 
+pub fn Output.last(self) -> u8? {
+  claim result == @contents().last()
+
+  if @size > 0 { @bytes[@size - 1] } else { @last_flushed }
+}
+
 pub fn Output.flush<E>(edit self, write: fn([u8]) fails E) {
   claim if succeeds { @flushed == (old self).contents() and @room() == capacity }
 
   if @size > 0 { write(@bytes[..@size]) }
-  @flushed = proof_only(@contents())
+  @last_flushed = @last()
+  @flushed = proof_only(@flushed + @bytes[..@size])
   @size = 0
 }
 
@@ -106,18 +115,35 @@ pub fn Output.drop_last(edit self) {
 }
 
 // Writes exactly `count` characters, which may be more than the buffer holds.
-pub fn Output.pad<E>(edit self, row: Row, count: Size, write: fn([u8]) fails E) {
-  claim if succeeds { @contents() == (old self).contents() + row.pad.filler(count) }
+pub fn Output.pad<E>(
+  edit self,
+  row: Row,
+  count: Size,
+  escapes_first: Bool,
+  write: fn([u8]) fails E,
+) {
+  claim if succeeds {
+    @contents() == (old self).contents() + row.pad.filler(count, escapes_first)
+  }
 
-  var remaining = count
-  while remaining > 8 {
-    invariant @contents() + row.pad.filler(remaining)
-      == (old self).contents() + row.pad.filler(count)
+  var remaining = count, word = 8
+  if escapes_first and count > 0 {
+    @make_room(padding.max_spelling_bytes, write)
+    _ = @put_while(row.pad.unicode_escape(), _ => true)
+    remaining -= 1
+    word -= 1
+  }
+
+  while remaining > word {
+    invariant 7 <= word <= 8
+    invariant @contents() + row.pad.words(remaining, word)
+      == (old self).contents() + row.pad.filler(count, escapes_first)
 
     @make_room(row_bytes, write)
-    @put_word(row, 7)
+    @put_word(row, word - 1)
     @put(' ')
-    remaining -= 8
+    remaining -= word
+    word = 8
   }
 
   @make_room(row_bytes, write)

@@ -40,16 +40,40 @@ pub fn Pad.spelling(self) -> [u8] {
   }
 }
 
-// This many characters of padding. It comes in words, so that it can wrap as a translation would,
-// but doesn't end with a word's space, which a screen might trim.
-pub spec fn Pad.filler(self, count: Int) -> [u8] {
+// Whether the pad could make markup of the text before it, as a `W` would of `a <`, and a `;` of
+// `&1`. The text's letters are accented, so they can't be part of an entity.
+pub fn Pad.may_make_markup(self, before: u8?) -> Bool {
+  match before {
+    some('<') => @buffer[0].is_letter() or @buffer[0] == '/'
+    some('0'..='9') => @buffer[0] == ';'
+    else => false
+  }
+}
+
+// This is only for a pad that's ASCII.
+pub fn Pad.unicode_escape(self) -> [u8; max_spelling_bytes] {
+  digits = "0123456789ABCDEF".bytes
+  ['\\', 'u', '0', '0', digits[@buffer[0] / 16], digits[@buffer[0] % 16]]
+}
+
+// This many characters of padding.
+pub spec fn Pad.filler(self, count: Int, escapes_first: Bool) -> [u8] {
   require count >= 0
 
-  if count > 8 {
-    @spelling().repeat(7) + [' '] + @filler(count - 8)
+  if escapes_first and count > 0 {
+    @unicode_escape()[..] + @words(count - 1, 7)
   } else {
-    @spelling().repeat(count)
+    @words(count, 8)
   }
+}
+
+// Padding comes in words, so that it can wrap as a translation would. Each ends with a space, apart
+// from the last, since a screen might trim that.
+pub spec fn Pad.words(self, count: Int, first_word: Int) -> [u8] {
+  require count >= 0, first_word > 0
+
+  if count <= first_word { return @spelling().repeat(count) }
+  @spelling().repeat(first_word - 1) + [' '] + @words(count - first_word, 8)
 }
 
 pub const row_bytes = 8 * max_spelling_bytes

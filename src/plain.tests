@@ -151,7 +151,13 @@ fn Parser.branch(edit self, depth: Int, has_count: Bool) fails Stop {
 
   if depth == 0 and @peek() is not none { fail Stop.problem(:stray_brace, @at) }
   if depth > 0 and @peek() is none { fail Stop.ended_in_braces }
-  @output.extend(padding(@pad, length))
+  added = padding(@pad, length)
+  seam = concat([@output.last_items(1), added])
+  if @has_markup and seam is ['<', 'a'..='z' | 'A'..='Z' | '/', ..] | ['0'..='9', ';', ..] {
+    @output.extend("\\u{Int(@pad).hex(4).upper_ascii()}{added[1..]}")
+  } else {
+    @output.extend(added)
+  }
 }
 
 fn Parser.tag(edit self, depth: Int) fails Stop {

@@ -439,7 +439,8 @@ fn Translator.pad<E>(edit self, write: fn([u8]) fails E) {
   claim if succeeds { @model() == (old self).model().pad() }
   claim if succeeds { @output.room() >= max_action_bytes }
 
-  @output.pad(@padding, growth.padding(@nesting.innermost.visible_length), write)
+  escapes_first = @has_markup and @padding.pad.may_make_markup(@output.last())
+  @output.pad(@padding, growth.padding(@nesting.innermost.visible_length), escapes_first, write)
   @output.make_room(max_action_bytes, write)
 }
 

@@ -224,6 +224,24 @@ test "a tag is kept and isn't visible, and any other angle bracket is text" {
   expect with_markup(`k=<a {d,date,">}\}>it's`) == `k=[<a {d,date,">}\}>îţ'š~~~~]`
 }
 
+fn padded_with_markup(pad: Char, input: Str) -> Text {
+  run(input, has_markup: true, piece_size: 1, pad: pad).catalog.utf8_lossy()
+}
+
+test padded_with_markup {
+  'W', "k=1 <"                 => `k=[1 <\u0057WW]`
+  'W', "k=12345678<"           => `k=[12345678<\u0057WWWWWW W]`
+  '/', `k={n,plural,other{<}}` => `k=[{n,plural,other{<\u002F}}]`
+  ';', "k=&#39"                => `k=[&#39\u003B;;;]`
+  ';', "k=&amp"                => "k=[&åṁþ;;;;]"
+  'W', "k=&"                   => "k=[&W]"
+  '語', "k=<"                  => "k=[<語]"
+}
+
+test "without markup, a pad needs no escape after an angle bracket" {
+  expect run("k=<", pad: 'W').catalog == "k=[<W]".bytes
+}
+
 fn reported_with_markup(input: [u8]) -> Text { reported(input, has_markup: true) }
 
 test reported_with_markup {
@@ -288,8 +306,8 @@ test "the result is the same wherever the input is cut, or ends" {
 
 test "the result is the same wherever the output buffer fills" {
   has_markup = each(false, true)
-  pad = each('~', '語', '\r')
-  input = sample + "z".repeat(20)
+  pad = each('~', 'W', '語', '\r')
+  input = sample + "z".repeat(20) + "<"
   expected = plain.translate(input, has_markup, pad).catalog
   for room in 0..=expected.size {
     comment = "#".repeat(output.capacity - 1 - room) + "\n"
@@ -373,6 +391,28 @@ test "a well-formed message stays well formed" (parts: List<Part>, piece_size: P
   expect outcome.reports == [] and run(outcome.catalog, has_markup).reports == []
 }
 
+// Translating a test catalog again shows how it's read, since each branch gets a `語` for its
+// length.
+fn shape(catalog: [u8], has_markup: Bool) -> List<Int> {
+  outcome = plain.translate(catalog, has_markup, '語')
+  expect outcome.reports == []
+  text = outcome.catalog.utf8_lossy().replace(`\\`, "").replace(`\}`, "")
+  text.split('}').map(branch => branch.count("語"))
+}
+
+test "no pad changes how a message is read, whatever its text ends with" {
+  has_markup = each(false, true)
+  end = each("", "<", "&", "&#", "&1", "&#1", "&a", "&a1", "<b>", "&a;", `\\`, `\u0031`, "'")
+  input = "k=\{n,plural,other\{{end}}}\{g,select,other\{{end}}};>{end}"
+  expected = shape(run(input, has_markup).catalog, has_markup)
+  for byte in 0..256 {
+    pad = Char(u8(byte))
+    outcome = run(input, has_markup, 1, pad)
+    expect outcome == plain.translate(input, has_markup, pad)
+    expect shape(outcome.catalog, has_markup) == expected
+  }
+}
+
 test "a message that has lost a closing brace is reported" (parts: List<Part>, choice: u16) {
   has_markup = each(false, true)
   var input = copy "key = \{name}{message(parts)}".bytes
@@ -420,7 +460,13 @@ test "pieces of syntax in any order give the plain version's result" (seed: u64)
   }
 
   has_markup = each(false, true)
-  expect run(input, has_markup, 1 + rng.below(40)) == plain.translate(input, has_markup)
+  for pad in ['~', 'W', ';', '}', '語'] {
+    expect run(input, has_markup, 1 + rng.below(40), pad) == plain.translate(input, has_markup, pad)
+  }
+
+  // The pad changes nothing else. No token has a `語` in it.
+  wide = run(input, has_markup, pad: '語')
+  expect Outcome { ..wide, catalog: wide.catalog.replace("語", "~") } == run(input, has_markup)
 }
 
 test "no damage reaches the following message" (

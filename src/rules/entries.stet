@@ -34,7 +34,7 @@ pub proof fn entries_are_translated(config: Config, mark: [u8], entry: Entry) {
   end_settles(opened.read_all(message), '\n')
   reads_message_end(settled(opened.read_all(message)))
   source_of_padded(config, entry.message, false)
-  padding = config.pad.filler(growth.promised(visible_length(entry.message, false)))
+  padding = filler_of(config, entry.message, false)
   prove source_of(entry.translated(config).message)
     == ['['] + accented(config, entry.message, false) + padding + [']']
   prove opened.read_all(message).read('\n').catalog
@@ -93,8 +93,14 @@ spec fn accented(config: Config, parts: [Part], has_count: Bool) -> [u8] {
   source_of(parts.map(part => part.translated(config, has_count)))
 }
 
+spec fn filler_of(config: Config, parts: [Part], has_count: Bool) -> [u8] {
+  before = accented(config, parts, has_count).last()
+  escapes_first = config.has_markup and config.pad.may_make_markup(before)
+  config.pad.filler(growth.promised(visible_length(parts, has_count)), escapes_first)
+}
+
 proof fn source_of_padded(config: Config, parts: [Part], has_count: Bool) {
-  spec padding = config.pad.filler(growth.promised(visible_length(parts, has_count)))
+  spec padding = filler_of(config, parts, has_count)
   claim source_of(padded(config, parts, has_count)) == accented(config, parts, has_count) + padding
 
   grammar.source_of_characters(padding)
@@ -135,7 +141,7 @@ proof fn reads_head(config: Config, mark: [u8], entry: Entry) {
 proof fn reads_message_end(from: Model) {
   require from.state is :text, from.nesting.depth == 0, from.nesting.outer == []
 
-  spec padding = from.config.pad.filler(growth.promised(from.nesting.innermost.visible_length))
+  spec padding = from.filler()
   claim from.read('\n').catalog == from.catalog + padding + [']', '\n']
   claim from.read('\n').reports == from.reports
 }
@@ -381,7 +387,7 @@ proof fn reads_branch_end(from: Model) {
   require from.state is :text, from.nesting.depth > 0
 
   spec to = from.read('}')
-  spec padding = from.config.pad.filler(growth.promised(from.nesting.innermost.visible_length))
+  spec padding = from.filler()
   claim wrote(from, to, padding + ['}']) and to.state is :before_selector
   claim to.nesting == from.nesting.close()
 }

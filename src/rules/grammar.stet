@@ -283,17 +283,36 @@ pub spec fn part_for(pad: Pad) -> Part {
 // Every eighth is a space, unless it's the last.
 pub spec fn in_words(part: Part, count: Int) -> [Part] {
   require count >= 0
+  claim result.size == count
+  claim every added in result { added == part or added == :character([' ']) }
 
   if count <= 8 { return [part].repeat(count) }
   [part].repeat(7) + characters(" ") + in_words(part, count - 8)
 }
 
+pub spec fn all_translated(config: Config, parts: [Part], has_count: Bool) -> [Part] {
+  parts.map(part => part.translated(config, has_count))
+}
+
+// The padding that follows the byte `before`.
+pub spec fn padding_after(config: Config, before: u8?, count: Int) -> [Part] {
+  require count >= 0
+
+  words = in_words(part_for(config.pad), count)
+  if count > 0 and config.has_markup and config.pad.may_make_markup(before) {
+    [Part.escape(config.pad.unicode_escape()[1..])] + words[1..]
+  } else {
+    words
+  }
+}
+
 pub spec fn padding_of(config: Config, parts: [Part], has_count: Bool) -> [Part] {
-  in_words(part_for(config.pad), growth.promised(visible_length(parts, has_count)))
+  before = source_of(all_translated(config, parts, has_count)).last()
+  padding_after(config, before, growth.promised(visible_length(parts, has_count)))
 }
 
 pub spec fn padded(config: Config, parts: [Part], has_count: Bool) -> [Part] {
-  parts.map(part => part.translated(config, has_count)) + padding_of(config, parts, has_count)
+  all_translated(config, parts, has_count) + padding_of(config, parts, has_count)
 }
 
 pub spec fn Branch.translated(self, config: Config, has_count: Bool) -> Branch {

@@ -20,7 +20,7 @@ pub proof fn stays_well_formed(config: Config, entry: Entry) {
 // The rest of this file is the proof.
 
 spec fn padding_of(config: Config, parts: [Part], has_count: Bool) -> [u8] {
-  config.pad.filler(growth.promised(visible_length(parts, has_count)))
+  source_of(grammar.padding_of(config, parts, has_count))
 }
 
 proof fn padded_is_well_formed(config: Config, parts: [Part], depth: Int, has_count: Bool) {
