@@ -115,7 +115,7 @@ pub fn Output.drop_last(edit self) {
 }
 
 // Writes exactly `count` characters, which may be more than the buffer holds.
-pub fn Output.pad<E>(
+pub inline fn Output.pad<E>(
   edit self,
   row: Row,
   count: Size,
@@ -151,7 +151,7 @@ pub fn Output.pad<E>(
 }
 
 // Stores the whole row, which is quicker than a loop, and keeps the first `count` characters.
-fn Output.put_word(edit self, row: Row, count: Size) {
+inline fn Output.put_word(edit self, row: Row, count: Size) {
   proved require count <= 8 and @room() >= row_bytes
   claim @contents() == (old self).contents() + row.pad.spelling().repeat(count)
   claim count == 8 or @room() > 0
