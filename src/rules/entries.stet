@@ -4,6 +4,7 @@ import /src/config { Config }
 import /src/growth
 import /src/keywords
 import /src/model { Model, Nesting, Outcome, Scope, reads_joined, reads_kept_run, fresh, translate }
+import /src/padding { Pad }
 import /src/syntax { State }
 import ./braces { byte_order_mark }
 import ./grammar {
@@ -90,7 +91,7 @@ spec fn is_between_parts(current: Model) -> Bool {
 }
 
 spec fn accented(config: Config, parts: [Part], has_count: Bool) -> [u8] {
-  source_of(parts.map(part => part.translated(config, has_count)))
+  source_of(grammar.all_translated(config, parts, has_count))
 }
 
 spec fn filler_of(config: Config, parts: [Part], has_count: Bool) -> [u8] {
@@ -103,7 +104,29 @@ proof fn source_of_padded(config: Config, parts: [Part], has_count: Bool) {
   spec padding = filler_of(config, parts, has_count)
   claim source_of(padded(config, parts, has_count)) == accented(config, parts, has_count) + padding
 
-  grammar.source_of_characters(padding)
+  count = growth.promised(visible_length(parts, has_count))
+  source_of_words(config.pad, count)
+}
+
+proof fn source_of_words(pad: Pad, count: Int) {
+  require count >= 0
+
+  spec words = grammar.in_words(grammar.part_for(pad), count)
+  claim source_of(words) == pad.words(count, 8)
+  claim if count > 0 { source_of(words[1..]) == pad.words(count - 1, 7) }
+
+  if count > 8 { source_of_words(pad, count - 8) }
+  first_word = if count > 8 { 7 } else { count }
+  source_of_repeated(grammar.part_for(pad), first_word)
+  if count > 0 { source_of_repeated(grammar.part_for(pad), first_word - 1) }
+  prove grammar.part_for(pad).source() == pad.spelling()
+}
+
+proof fn source_of_repeated(part: Part, count: Int) {
+  require count >= 0
+  claim source_of([part].repeat(count)) == part.source().repeat(count)
+
+  if count > 0 { source_of_repeated(part, count - 1) }
 }
 
 proof fn reads_mark(config: Config, mark: [u8]) {

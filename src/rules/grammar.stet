@@ -356,10 +356,27 @@ pub proof fn grows_by_the_table(config: Config, parts: [Part], has_count: Bool) 
   spec length = visible_length(parts, has_count)
   claim visible_length(padded(config, parts, has_count), has_count)
     == length + growth.promised(length)
+
+  padding_is_text(
+    config,
+    source_of(all_translated(config, parts, has_count)).last(),
+    growth.promised(length),
+  )
+
+  prove every part in parts {
+    part.translated(config, has_count).visible_length(has_count) == part.visible_length(has_count)
+  }
+
+  prove visible_length(all_translated(config, parts, has_count), has_count) == length
+  prove visible_length(padding_of(config, parts, has_count), has_count) == growth.promised(length)
 }
 
-pub proof fn source_of_characters(ascii: [u8]) {
-  claim source_of(characters(ascii)) == ascii
-
-  if ascii.size > 0 { source_of_characters(ascii[..ascii.size - 1]) }
+// Each character of padding is one character or one escape, so it's never syntax.
+pub proof fn padding_is_text(config: Config, before: u8?, count: Int) {
+  require count >= 0
+  claim padding_after(config, before, count).size == count
+  claim every part in padding_after(config, before, count) {
+    (part is :character(bytes) and is_character(bytes))
+      or (part is :escape(escaped) and is_escape(escaped))
+  }
 }

@@ -65,6 +65,9 @@ pub proof fn line_breaks_are_kept(config: Config, line: [u8], ending: [u8]) {
 // What some earlier lines came to.
 spec data Earlier { outcome: Outcome, lines: Int }
 
+// Padding depends on the byte before it, but treats a line break like none at all.
+spec fn Earlier.ends_a_line(self) -> Bool { @outcome.catalog.last() is some('\r' | '\n') }
+
 spec fn Earlier.then(self, later: Model) -> Model {
   Model {
     ..later,
@@ -75,6 +78,7 @@ spec fn Earlier.then(self, later: Model) -> Model {
 }
 
 proof fn act_ignores(earlier: Earlier, later: Model, byte: u8) {
+  require earlier.ends_a_line()
   claim earlier.then(later).act(byte) == earlier.then(later.act(byte))
 
   // Taking each action by itself makes this proof quicker.
@@ -82,6 +86,7 @@ proof fn act_ignores(earlier: Earlier, later: Model, byte: u8) {
 }
 
 proof fn read_ignores(earlier: Earlier, later: Model, byte: u8) {
+  require earlier.ends_a_line()
   decreases later.state.most_leaves()
   claim earlier.then(later).read(byte) == earlier.then(later.read(byte))
 
@@ -90,6 +95,7 @@ proof fn read_ignores(earlier: Earlier, later: Model, byte: u8) {
 }
 
 proof fn reading_ignores(earlier: Earlier, later: Model, input: [u8]) {
+  require earlier.ends_a_line()
   claim earlier.then(later).read_all(input) == earlier.then(later.read_all(input))
 
   if input.size > 0 {
@@ -151,6 +157,7 @@ proof fn counts_lines(config: Config, input: [u8]) {
 
 proof fn whole_lines_end_afresh(config: Config, lines: [u8]) {
   require lines.last() is some(last) and is_line_break(last)
+  claim translate(config, lines).catalog.last() == lines.last()
   claim fresh(config).read_all(lines) == Model {
     config,
     catalog: translate(config, lines).catalog,
@@ -161,4 +168,6 @@ proof fn whole_lines_end_afresh(config: Config, lines: [u8]) {
 
   counts_lines(config, lines)
   model.reading_keeps_it_sound(fresh(config), lines)
+  model.reads_last(fresh(config), lines)
+  line_break_is_last(fresh(config).read_all(lines[..lines.size - 1]), lines[lines.size - 1])
 }
