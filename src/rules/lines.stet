@@ -104,7 +104,7 @@ proof fn reading_ignores(earlier: Earlier, later: Model, input: [u8]) {
   }
 }
 
-proof fn line_break_is_last(before: Model, byte: u8) {
+pub proof fn line_break_is_last(before: Model, byte: u8) {
   require is_line_break(byte)
   decreases before.state.most_leaves()
   claim before.read(byte).catalog.last() == byte
