@@ -23,6 +23,14 @@ long_branch_translated() {
 }
 check long_branch long_branch_translated 0
 
+long_branch_widened() {
+  printf 'k=[{n,plural,other{'
+  repeat 'Šåṽé îţ € ' 10000000
+  repeat '語語語語語語語 ' 3749999
+  echo '語語語語語語語語}}]'
+}
+check long_branch long_branch_widened 0 --pad=語
+
 name() { repeat 0123456789 1000000; }
 long_names() { name; printf '={'; name; printf ',plural,='; name; echo '{}other{}}'; }
 long_names_translated() { name; printf '=[{'; name; printf ',plural,='; name; echo '{}other{}}]'; }
