@@ -27,6 +27,17 @@ It exits with 0 if all is well, 1 if a line was malformed (the whole catalog is 
 for a wrong command line or unreadable input, and 3 if the output couldn't be written. If the
 output's reader goes away, as with `| head`, it stops quietly with 141.
 
+## Choosing the padding
+
+A `~` is thin and low. To try wide or tall letters, give `--pad C`, where C is any one code point,
+such as `W` or `語`. With `--pad W`, `save = Save` becomes `save = [ŠåṽéWWWW]`. C counts 1, isn't
+accented, and changes nothing but the padding. Any other value is a wrong command line.
+
+Where C could be read as syntax, the test catalog has an escape, which the app shows as C:
+- `{`, `}`, `#`, `\`, LF and CR are always written `\{`, `\}`, `\#`, `\\`, `\n` and `\u000D`.
+- With `--markup`, a branch's or a message's first C is written as `\uXXXX` if it's an ASCII letter
+  or `/` after a `<`, or a `;` after a digit. So `1 <` becomes `[1 <\u0057WW]`, and opens no tag.
+
 ## The catalog
 
 A catalog is UTF-8. Each line is blank, a `# comment`, or `key = message`. Keys and placeholder
@@ -78,8 +89,8 @@ reported is the choice's own, and the selectors that follow may be taken for tex
 
 **Proved.** Unless a read or a write fails, the translator writes and reports just what the
 byte-at-a-time model in src/model.stet does, however its input is cut into pieces. The rules below
-are proved of that model, with and without `--markup`. They're in src/rules/, and are stated without
-the state table.
+are proved of that model, with and without `--markup`, and for every `--pad`. They're in src/rules/,
+and all but the last are stated without the state table.
 - A well-formed line is never reported. A comment or a blank line is copied, and a message is
   bracketed, accented and still well formed (entries.stet and well_formed.stet, by the grammar in
   grammar.stet).
@@ -94,6 +105,10 @@ the state table.
 - Whatever a line holds, even an unfinished tag, quote, entity or style, the lines after it get the
   output and the reports that they'd get alone, apart from their line numbers. Line breaks are kept
   (lines.stet).
+- Once its escapes are read, padding is the chosen character, with a space as every eighth unless
+  that's the last. A `~` is never escaped (pads.stet).
+- For any catalog, however malformed, every pad gives the same reports, the same amounts of padding
+  in the same places, and the same bytes around them (pads.stet).
 
 These are proved of the code itself:
 - No input makes the program panic, unless a count of lines, columns, characters or braces passes
@@ -102,6 +117,7 @@ These are proved of the code itself:
   reports is left waiting to be printed.
 - The table adds between 30% and 100%, and never adds less to a longer text.
 - A word of any length is only taken for a keyword if it is one.
+- Bytes are taken for a pad just if they're one code point of UTF-8.
 
 **Where the proofs stop.** They follow a record of what the translator passes to its two callbacks,
 for output and for reports. `Output.flush` and `Translator.send` are proved to record what they pass
