@@ -339,12 +339,7 @@ pub proof fn example() {
   claim entry.source() == `n= a{n,plural,other{#\t}}`.bytes
   claim entry.translated(config).source() == `n= [å{n,plural,other{#\t~}}~]`.bytes
 
-  tilde = Part.character("~".bytes)
-  prove padded(config, branch.parts, true) == branch.parts + [tilde]
   prove plural.translated(config, false).source() == `{n,plural,other{#\t~}}`.bytes
-  prove Part.character("a".bytes).translated(config, false) == :character("å".bytes)
-  prove padded(config, entry.message, false)
-    == [:character("å".bytes), plural.translated(config, false), tilde]
   prove source_of(padded(config, entry.message, false))
     == "å".bytes + plural.translated(config, false).source() + ['~']
   prove source_of(entry.translated(config).message)
@@ -356,12 +351,6 @@ pub proof fn grows_by_the_table(config: Config, parts: [Part], has_count: Bool) 
   spec length = visible_length(parts, has_count)
   claim visible_length(padded(config, parts, has_count), has_count)
     == length + growth.promised(length)
-
-  padding_is_text(
-    config,
-    source_of(all_translated(config, parts, has_count)).last(),
-    growth.promised(length),
-  )
 
   prove every part in parts {
     part.translated(config, has_count).visible_length(has_count) == part.visible_length(has_count)

@@ -39,7 +39,6 @@ pub proof fn padding_shows_the_pad(config: Config, before: u8?, count: Int, at: 
   }
 
   places_spaces(part_for(config.pad), count, at)
-  unfold hex_value(config.pad.unicode_escape()[2..]) 5
 }
 
 // A test catalog whose pad hasn't been chosen is a list of these.
@@ -67,7 +66,6 @@ pub proof fn only_padding_changes(has_markup: Bool, pad: Pad, input: [u8]) {
 
   reading_fills(config, input + ['\n'])
   model.reads_last(fresh(config), input + ['\n'])
-  model.reads_last(fresh(Config { has_markup }), input + ['\n'])
   lines.line_break_is_last(fresh(config).read_all(input), '\n')
 }
 
@@ -129,7 +127,6 @@ proof fn reading_fills(config: Config, input: [u8]) {
     before = input[..input.size - 1]
     reading_fills(config, before)
     model.reads_last(fresh(config), input)
-    model.reads_last(by_default, input)
     read_fills(config, template_of(config.has_markup, before), by_default.read_all(before), last)
   }
 }

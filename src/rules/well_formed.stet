@@ -159,9 +159,6 @@ proof fn splits_at_first(config: Config, parts: [Part], has_count: Bool, end: [P
   claim source_of(parts) == parts[0].source() + source_of(parts[1..])
   claim last_written(config, parts, has_count)
     == (last_written(config, parts[1..], has_count) else first.source().last())
-
-  prove all_translated(config, parts, has_count)
-    == [first] + all_translated(config, parts[1..], has_count)
 }
 
 proof fn ends_no_entity(
