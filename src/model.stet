@@ -349,5 +349,9 @@ pub proof fn reads_accented_run(model: Model, run: [u8]) {
   claim model.read_all(run)
     == model.write(accents.accented(run)).pass_ascii(run.size).lengthen(run.size)
 
-  if run.size > 0 { reads_accented_run(model.act(run[0]), run[1..]) }
+  if run.size > 0 {
+    // Taking the first byte by itself makes this proof quicker.
+    prove model.read(run[0]) == model.write(accents.lookalike(run[0])).pass_ascii(1).lengthen(1)
+    reads_accented_run(model.read(run[0]), run[1..])
+  }
 }

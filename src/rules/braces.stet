@@ -164,6 +164,9 @@ proof fn read_moves_on(current: Model, byte: u8) {
 
   model.act_keeps_it_sound(current, byte)
   if current.state.step(byte).action.leaves_byte() { read_moves_on(current.act(byte), byte) }
+
+  // Taking each action by itself makes this proof quicker.
+  cases current.state.step(byte).action
 }
 
 proof fn read_changes_state(current: Model, byte: u8) {
