@@ -83,46 +83,51 @@ A malformed line is reported for its first mistake, and then for each brace that
 translated as far as the mistake, and the rest is copied, with no closing bracket.
 
 Each `}` closes the nearest open `{`. So if a `}` is missing inside a choice, the brace that's
-reported is the choice's own, and the selectors that follow may be taken for text and accented.
+reported is the choice's own. After a missing or an extra `}`, the selectors that follow may be taken
+for text and accented.
 
 ## What's checked
 
-**Proved.** Unless a read or a write fails, the translator writes and reports just what the
-byte-at-a-time model in src/model.stet does, however its input is cut into pieces. The rules below
-are proved of that model, with and without `--markup`, and for every `--pad`. They're in src/rules/,
-and all but the last are stated without the state table.
+**Proved.** These rules hold with and without `--markup`, for every `--pad`, and however the input
+is cut into pieces, unless a read or a write fails. They're proved in src/rules/ of a simple model,
+src/model.stet, and the translator is proved to write and report just what that model does.
 - A well-formed line is never reported. A comment or a blank line is copied, and a message is
   bracketed, accented and still well formed (entries.stet and well_formed.stet, by the grammar in
   grammar.stet).
 - Its key, names, kinds, offsets, styles, selectors and escapes come through byte for byte, with no
   padding inside them. With `--markup`, so do its tags and entities.
 - Each branch of any choice in it grows by exactly the table's amount for its own visible length.
-- On a malformed line, the key is copied as it is, and so is all that follows the first mistake
-  that's found. So are the names and selectors, up to where a brace is missing (braces.stet).
+- On a malformed line, the key is copied as it is, and so is the rest of the line once a mistake is
+  found. So are the names and selectors, up to the first missing or extra brace (braces.stet).
 - Outside comments, each brace that a line leaves open is reported once, at the line and column
   where it opened, up to the outermost 64. That's so even if the line isn't UTF-8. No other brace is
   called unclosed (braces.stet).
 - Whatever a line holds, even an unfinished tag, quote, entity or style, the lines after it get the
   output and the reports that they'd get alone, apart from their line numbers. Line breaks are kept
   (lines.stet).
-- Once its escapes are read, padding is the chosen character, with a space as every eighth unless
-  that's the last. A `~` is never escaped (pads.stet).
-- For any catalog, however malformed, every pad gives the same reports, the same amounts of padding
-  in the same places, and the same bytes around them (pads.stet).
+- Padding is the chosen character, or an escape for it. Every eighth is a space instead, unless
+  it's the last. A `~` is never escaped (pads.stet).
+- `--pad` changes only the padding's character, even in a malformed catalog. The reports, the amount
+  and place of the padding, and all the other bytes stay the same (pads.stet).
 
 These are proved of the code itself:
 - No input makes the program panic, unless a count of lines, columns, characters or braces passes
   2^56. That's checked at run time.
-- The translator gets through any input, and allocates nothing once it's made. Less than 32 KB of
-  reports is left waiting to be printed.
-- The table adds between 30% and 100%, and never adds less to a longer text.
-- A word of any length is only taken for a keyword if it is one.
-- Bytes are taken for a pad just if they're one code point of UTF-8.
+- The translator gets through any input, and takes no more memory once it has started. Less than
+  32 KB of reports is left waiting to be printed.
+- The padding table adds between 30% and 100%, and never adds less to a longer text.
+- The check for a keyword, such as `plural`, accepts no other word, however long. On a malformed
+  line, it's only tested that the check is given the whole word.
+- The check on `--pad`'s value accepts any one code point of UTF-8, and nothing else.
 
-**Where the proofs stop.** They follow a record of what the translator passes to its two callbacks,
-for output and for reports. `Output.flush` and `Translator.send` are proved to record what they pass
-on, but it's only tested that no other code calls the callbacks or changes the record. They also
-cover only the bytes that were read, so don't change a catalog while it's being translated.
+**Where the proofs stop.**
+- "Well formed" is about the catalog, and not the text that your app puts together from it. There,
+  padding can still join a `<`, `&`, `/` or `;` across a branch's edge, and look like markup. With
+  `--markup --pad W`, `1 <{g, select, other {}}` comes to `[1 <WWW]` in the app.
+- They cover only the bytes that were read, so don't change a catalog while it's being translated.
+- They're about a record that the translator keeps of its output and reports. `Output.flush` and
+  `Translator.send` are proved to record what they pass on. It's only tested that no other code
+  writes, reports or changes the record.
 
 **Only tested:**
 - Every malformed line is reported, with the right mistake at the right column. Apart from unclosed
