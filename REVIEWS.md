@@ -41,3 +41,45 @@
   off at the old size, and exits with 0.
 - `%s` and `%1$d` are accented, with no report.
 - A missing `}` in a choice is blamed on the choice's own brace, and `other` can be accented.
+
+## 2027-01-08, a second look at the same code (9f6c68a)
+
+**No bug found.**
+
+### What was tried
+- What's said about a malformed line, which is mostly unproved. 392,000 lines, 218,000 of them
+  malformed, went through a new translator written from README.md and NOTES.md, with 6 pads, with and
+  without `--markup`. The output matched byte for byte, and so did each report's line, column, words
+  and order. That reached all 22 kinds of report, with broken UTF-8, byte order marks, mixed line
+  breaks and 30 to 33 nested choices.
+- Catalogs that end in a brace, an escape, an entity, a tag or a CR, within a few bytes of 4, 64 and
+  128 KB. A column, a line number and a visible length beyond 2^32 were each exact.
+- 20 MB each of `&`, `<`, `#`, overlong entities, tiny choices, escapes and empty lines took under
+  half a second. 19 million reports took 3.4 s. None took 1 MB of memory.
+- Input from a terminal, a named pipe with a late writer, `/dev/stdin`, `/proc` and `/sys`, and
+  `< FILE >> FILE`. A folder or a connection that's reset exits with 2, and a limit on the output's
+  size with 3. If the reports' reader goes away, the catalog is still written in full.
+- SIGINT, SIGTERM and SIGHUP while reading, writing and busy, none of which passes for success.
+  Stopping and continuing loses nothing.
+- Two files, `--`, `--pad --markup`, other locales, and odd file names in a report.
+
+### For the owner to decide
+These are besides the three above, which are still open.
+
+4. **Is it all right that an extra `}` can get a placeholder's name accented and padded too?**
+   `{g, select, other {Hi :-} to {name}}}` gives `{ñåṁé~~~~}`, since `to {name}` reads as a branch.
+   The line is reported, at its last `}`. README.md's proved part leaves this case out, but SPEC.md
+   and rule 1 of NOTES.md promise names and selectors with no exception. A streaming reader can't tell
+   the two readings apart in time, so the promise may be what should change.
+5. **Should `--markup` leave visible text inside `<…>` plain, with no report?** `Press <Enter>`,
+   `<no messages yet>` and `<img alt="A cat">` all hold tags by the rule, so those words are neither
+   accented nor padded for. README.md tells a tester that such text isn't in the catalog. The other way
+   round, `<![CDATA[Hi]]>` isn't a tag, and comes out broken, as `<![ÇÐÅŢÅ[Ĥî]]>`.
+
+### Gaps that are as described
+- Joining catalogs needs a line break at the end of each. Without one, `a = One` and a next file that
+  starts with a byte order mark and `b = Two` make one message, the key `b` is accented, and the exit
+  code is 0.
+- Apostrophes don't quote as they do in ICU, so `'{name}'` is a placeholder, and `'{'` is reported.
+- A letter that's written as `\u0053` isn't accented. A URL is, and so is a `# note` after a message.
+- A repeated key or selector isn't reported.
