@@ -1,13 +1,14 @@
 # pseudoloc
 
 Makes an app's messages longer and accented, so that you can see which screens will break before
-real translations arrive. Text with no accents isn't in the catalog, and a missing `]` was cut off.
+real translations arrive. Text with no accents isn't in the catalog, unless `--markup` took it for
+part of a tag, and a missing `]` was cut off.
 
     stet build -o tmp/pseudoloc
     tmp/pseudoloc demo/photos.messages > tmp/test.messages
 
-With no file, or `-`, it reads standard input. With `--markup`, it keeps tags and entities as they
-are. These lines of the demo
+With no file, or `-`, it reads standard input, which reports call `-`. With `--markup`, it keeps tags
+and entities as they are. These lines of the demo
 
     save = Save
     welcome = Welcome back, {name}!
@@ -83,8 +84,20 @@ A malformed line is reported for its first mistake, and then for each brace that
 translated as far as the mistake, and the rest is copied, with no closing bracket.
 
 Each `}` closes the nearest open `{`. So if a `}` is missing inside a choice, the brace that's
-reported is the choice's own. After a missing or an extra `}`, the selectors that follow may be taken
-for text and accented.
+reported is the choice's own.
+
+## Limits
+
+- After a missing or an extra `}`, placeholder names as well as selectors may be taken for text, and
+  be accented and padded. The line is reported.
+- With `--markup`, padding can still look like markup in the text that your app puts together. With
+  `--pad W`, the app shows `1 <{g, select, other {}}` as `[1 <WWW]`.
+- With `--markup`, `<Enter>` and the `alt` of an image are in tags, so they stay plain although
+  they're in the catalog. What's between `<script>` tags is text, and so is `<![CDATA[`, so both are
+  accented.
+- Apostrophes don't quote, so `'{name}'` still holds a placeholder.
+- Catalogs that are joined each need a last line break.
+- A catalog that changes during a run can give a mix of old and new, with no report.
 
 ## What's checked
 
@@ -121,10 +134,6 @@ These are proved of the code itself:
 - The check on `--pad`'s value accepts any one code point of UTF-8, and nothing else.
 
 **Where the proofs stop.**
-- "Well formed" is about the catalog, and not the text that your app puts together from it. There,
-  padding can still join a `<`, `&`, `/` or `;` across a branch's edge, and look like markup. With
-  `--markup --pad W`, `1 <{g, select, other {}}` comes to `[1 <WWW]` in the app.
-- They cover only the bytes that were read, so don't change a catalog while it's being translated.
 - They're about a record that the translator keeps of its output and reports. `Output.flush` and
   `Translator.send` are proved to record what they pass on. It's only tested that no other code
   writes, reports or changes the record.
