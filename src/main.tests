@@ -35,6 +35,15 @@ test "malformed lines are reported, and the whole catalog is still written" with
 
 fn lines(texts: [Str]) -> Text { texts.join("\n") + "\n" }
 
+test "line breaks, byte order marks, comments, blanks and escapes are kept" with scenarios {
+  escapes = `\{\}\#\\\n\t\u0053`
+  input = "\u{FEFF}a = 1\r\n\n  # a \{note\r\tb.c-d\t=\tOK \n\u{FEFF}e={escapes}"
+  stdout = "\u{FEFF}a = [1~]\r\n\n  # a \{note\r\tb.c-d\t=\t[ÖĶ ~~~]\n\u{FEFF}e=[{escapes}~~~~~~~]"
+  with_tool(() => {
+    expect run_command("", input: input) == CommandResult { stdout }
+  })
+}
+
 test "mistakes in choices and styles are reported" with scenarios {
   input = lines([
     `a = Hi {n, xselectordinal, other {x}}`,
@@ -67,6 +76,62 @@ test "mistakes in choices and styles are reported" with scenarios {
   })
 }
 
+test "a missing comma or other branch is worded for the kind of choice" with scenarios {
+  input = lines([
+    `a = {n, plural other {x}}`,
+    `b = {n, selectordinal other {x}}`,
+    `c = {n, plural, one {x}}`,
+    `d = {n, selectordinal, one {x}}`,
+  ])
+  stdout = lines([
+    `a = [{n, plural other {x}}`,
+    `b = [{n, selectordinal other {x}}`,
+    `c = [{n, plural, one {ẋ~}}`,
+    `d = [{n, selectordinal, one {ẋ~}}`,
+  ])
+  stderr = lines([
+    "-:1:16: expected ',' after 'plural'",
+    "-:2:23: expected ',' after the choice's kind",
+    "-:3:5: this plural has no 'other' branch",
+    "-:4:5: this choice has no 'other' branch",
+  ])
+  with_tool(() => {
+    expect run_command("", input: input) == CommandResult { exit_code: 1, stdout, stderr }
+  })
+}
+
+test "a bad offset, a stray colon and a misplaced offset are told apart" with scenarios {
+  input = lines([
+    `a = {n, plural, offset: 1 other {x}}`,
+    `b = {n, plural, other: {x}}`,
+    `c = {g, select, offset:1 other {x}}`,
+    `d = {g, select, offset {x} other {}}`,
+  ])
+  stdout = lines([
+    `a = [{n, plural, offset: 1 other {x}}`,
+    `b = [{n, plural, other: {x}}`,
+    `c = [{g, select, offset:1 other {x}}`,
+    `d = [{g, select, offset {ẋ~} other {}}]`,
+  ])
+  stderr = lines([
+    "-:1:17: expected digits and a blank after 'offset:'",
+    `-:2:22: expected '{' after the selector`,
+    "-:3:17: expected a name as the selector",
+  ])
+  with_tool(() => {
+    expect run_command("", input: input) == CommandResult { exit_code: 1, stdout, stderr }
+  })
+}
+
+test "after an extra brace a name may be taken for text, and the line is reported" with scenarios {
+  input = lines([`a = {g, select, other {Hi :-} to {name}}}`, "ok = OK"])
+  stdout = lines([`a = [{g, select, other {Ĥî :-~~~~~} to {ñåṁé~~~~}}}`, "ok = [ÖĶ~~]"])
+  stderr = "-:1:41: this '}' closes nothing\n"
+  with_tool(() => {
+    expect run_command("", input: input) == CommandResult { exit_code: 1, stdout, stderr }
+  })
+}
+
 test "--markup copies tags and entities" with scenarios {
   input = lines([
     `terms = <a href="{url}" title='Café > "menu'>Terms</a><br/>`,
@@ -80,6 +145,24 @@ test "--markup copies tags and entities" with scenarios {
     scenarios.write_file("shop.messages", input)
     expect run_command("--markup shop.messages") == CommandResult { stdout }
     expect run_command("", input: "k=<b>&lt;").stdout == "k=[<ƀ>&ļţ;~~~~~~~]"
+  })
+}
+
+test "<Enter> is a tag, scripts and CDATA are text, and apostrophes don't quote" with scenarios {
+  input = lines([
+    "a = Press <Enter>",
+    "b = <script>go()</script>",
+    "c = <![CDATA[Hi]]>",
+    `d = '{name}' %s`,
+  ])
+  stdout = lines([
+    "a = [Þŕéšš <Enter>~~~~~~]",
+    "b = [<script>ĝö()</script>~~~~]",
+    "c = [<![ÇÐÅŢÅ[Ĥî]]>~~~~~~~ ~~~]",
+    `d = ['{name}' %š~~~~~]`,
+  ])
+  with_tool(() => {
+    expect run_command("--markup", input: input) == CommandResult { stdout }
   })
 }
 
@@ -152,6 +235,20 @@ test "--pad works with --markup" with scenarios {
   ])
   with_tool(() => {
     expect run_command("--markup --pad W", input: input) == CommandResult { stdout }
+  })
+}
+
+test "a pad is escaped where it would be read as syntax" with scenarios {
+  input = lines(["a = 1 <", `b = 1 <{g, select, other {}}`, "c = 12345678<"])
+  stdout = lines([
+    `a = [1 <\u0057WW]`,
+    `b = [1 <{g, select, other {}}WWW]`,
+    `c = [12345678<\u0057WWWWWW W]`,
+  ])
+  with_tool(() => {
+    expect run_command("--markup --pad W", input: input) == CommandResult { stdout }
+    expect run_command("--pad }", input: lines([`a = {n, plural, other {Hi}}!`]))
+      == CommandResult { stdout: lines([`a = [{n, plural, other {Ĥî\}\}}}!\}]`]) }
   })
 }
 

@@ -44,6 +44,23 @@ test "padding comes in words, and doesn't end with a space" {
   expect translated("k=123456789") == "k=[123456789~~~~~~~ ~]"
 }
 
+test "padding grows by the table" {
+  cases: List<(Size, Text)> = [
+    (10, "~~~~~~~ ~~"),
+    (15, "~~~~~~~ ~~~"),
+    (16, "~~~~~~~ ~~~~~~"),
+    (21, "~~~~~~~ ~~~~~~~ ~"),
+    (31, "~~~~~~~ ~~~~~~~ ~~~~"),
+    (51, "~~~~~~~ ~~~~~~~ ~~~~~"),
+    (71, "~~~~~~~ ~~~~~~~ ~~~~~~"),
+    (80, "~~~~~~~ ~~~~~~~ ~~~~~~~~"),
+  ]
+  for (length, added) in cases {
+    text = "1".repeat(length)
+    expect translated("k{length} = {text}\n") == "k{length} = [{text}{added}]\n"
+  }
+}
+
 fn padded_with(pad: Char) -> Text { run("k=12", pad: pad).catalog.utf8_lossy() }
 
 test padded_with {
