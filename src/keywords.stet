@@ -1,11 +1,10 @@
 // Recognizes keywords in words of any length that arrive a byte at a time.
+import ./choices { Choice }
 import ./rules/grammar
 
 // A word's last 16 bytes. Keywords are shorter than that, and no word holds a zero byte, so a word
 // can only equal a keyword if it's all of that keyword.
 pub type Word { earlier_bytes: u64, last_bytes: u64 }
-
-pub type Choice = plural | ordinal | select
 
 pub const empty = Word { earlier_bytes: 0, last_bytes: 0 }
 pub const other = spell("other")
@@ -32,7 +31,7 @@ pub fn Word.choice(self) -> Choice? {
 pub fn Word.is_format(self) -> Bool { formats.has(self) }
 pub fn Word.is_category(self) -> Bool { categories.has(self) }
 
-pub fn Word.is_selector(self, choice: Choice?) -> Bool { choice is some(:select) or @is_category() }
+pub fn Word.is_selector(self, choice: Choice) -> Bool { not choice.counts or @is_category() }
 
 fn spell(text: Str) -> Word {
   var word = empty

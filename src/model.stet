@@ -1,11 +1,12 @@
 // What the translator does, one byte at a time, with no buffer and no shortcuts. It's only for
 // proofs. The translator is proved to follow it, and rules/ proves the spec's rules of it.
 import ./accents
+import ./choices { Choice }
 import ./columns { Awaited }
 import ./config { Config }
 import ./growth
 import ./held
-import ./keywords { Choice, Word }
+import ./keywords { Word }
 import ./nesting { max_depth }
 import ./problems { Problem }
 import ./syntax { State, Step }
@@ -39,8 +40,13 @@ pub spec fn Nesting.close(self) -> Nesting {
 }
 
 pub spec fn Nesting.begin_choice(self, choice: Choice) -> Nesting {
-  has_count = @innermost.has_count or choice is not :select
+  has_count = @innermost.has_count or choice.counts
   Nesting { ..self, innermost: Scope { ..@innermost, choice, has_count } }
+}
+
+// Every second brace opens a branch, and the scope just outside that is a choice's.
+pub spec fn Nesting.has_branches_in_choices(self) -> Bool {
+  every depth in 0..@outer.size { depth % 2 == 0 or @outer[depth].choice is not none }
 }
 
 // Where each brace that it holds opened, from left to right.
@@ -75,6 +81,8 @@ pub spec fn Model.is_sound(self) -> Bool {
   if @around_character is not :style and not @around_character.is_text_or_tag() { return false }
   if not @around_placeholder.is_text_or_tag() { return false }
   if @held.size >= held.capacity or (@held != [] and @state.place() is not :held) { return false }
+  if @state.is_in_choice() and @nesting.innermost.choice is none { return false }
+  if @state.place() is not :malformed and not @nesting.has_branches_in_choices() { return false }
   match @state.place() {
     // Between lines, nothing but the line's number is left from the line before.
     :between_lines => self
@@ -137,7 +145,7 @@ pub spec fn Model.act(self, byte: u8) -> Model {
     :begin_word => Model { ..next.begin_token(byte), word: keywords.empty.followed_by(byte) }
     :extend_word => Model { ..next.keep(byte), word: @word.followed_by(byte) }
     :end_kind => next.end_kind()
-    :end_category => next.end_category()
+    :end_selector => next.end_selector()
     :begin_offset => next.begin_offset().keep(byte)
     :begin_number => next.begin_number(byte)
     :open_brace => next.open_brace().keep(byte)
@@ -156,6 +164,8 @@ pub spec fn Model.act(self, byte: u8) -> Model {
     :reject(problem) => next.reject(problem, @column)
     :reject_token(problem) => next.reject(problem, @token_column)
     :reject_tag => next.reject(:unclosed_tag, @tag_column)
+    :reject_no_comma => next.reject(@choice().no_comma, @column)
+    :reject_selector => next.reject(@choice().bad_selector, @column)
   }
 }
 
@@ -208,37 +218,36 @@ pub spec fn Model.end_kind(self) -> Model {
   if @word.is_format() { return Model { ..self, state: :after_format } }
   choice = @word.choice() else return @reject(:expected_kind, @token_column)
   if @around_placeholder is not :text { return @reject(:choice_in_tag, @token_column) }
-  Model { ..self, nesting: @nesting.begin_choice(choice), allows_offset: choice is not :select }
+  Model { ..self, nesting: @nesting.begin_choice(choice), allows_offset: choice.counts }
 }
 
-pub spec fn Model.end_category(self) -> Model {
+// A spec function needs an answer for every model, but a sound one only asks inside a choice.
+pub spec fn Model.choice(self) -> Choice { @nesting.innermost.choice else :select }
+
+pub spec fn Model.end_selector(self) -> Model {
   has_other = @nesting.innermost.has_other or @word == keywords.other
   next = Model {
     ..self,
     nesting: Nesting { ..@nesting, innermost: Scope { ..@nesting.innermost, has_other } },
   }
 
-  if @word.is_selector(@nesting.innermost.choice) { return next }
-  next.reject(:expected_selector, @token_column)
+  if @word.is_selector(@choice()) { return next }
+  next.reject(@choice().bad_selector, @token_column)
 }
 
 pub spec fn Model.begin_offset(self) -> Model {
   if @word == keywords.offset and @allows_offset {
     Model { ..self, allows_offset: false }
-  } else if @word != keywords.offset and @word.is_selector(@nesting.innermost.choice) {
+  } else if @word != keywords.offset and @word.is_selector(@choice()) {
     @reject(:expected_branch, @column)
   } else {
-    @reject(:expected_selector, @token_column)
+    @reject(@choice().bad_selector, @token_column)
   }
 }
 
 pub spec fn Model.begin_number(self, byte: u8) -> Model {
   next = @begin_token(byte)
-  if @nesting.innermost.choice is some(:select) {
-    next.reject(:expected_selector, @column)
-  } else {
-    next
-  }
+  if @choice().counts { next } else { next.reject(@choice().bad_selector, @column) }
 }
 
 pub spec fn Model.open_brace(self) -> Model {
@@ -254,8 +263,8 @@ pub spec fn Model.close_branch(self) -> Model {
 }
 
 pub spec fn Model.close_choice(self) -> Model {
-  choice = @nesting.innermost
-  if choice.has_other { @close() } else { @reject(:missing_other, choice.column).close() }
+  scope = @nesting.innermost
+  if scope.has_other { @close() } else { @reject(@choice().no_other, scope.column).close() }
 }
 
 pub spec fn Model.filler(self) -> [u8] {
@@ -280,8 +289,7 @@ pub spec fn Model.end_line(self, line_break: u8) -> Model {
 }
 
 pub spec fn Model.reject(self, problem: Problem, column: Int) -> Model {
-  worded = problems.worded_for(@nesting.innermost.choice, problem)
-  report = Report { line: @line, column, problem: worded }
+  report = Report { line: @line, column, problem }
   Model { ..self, reports: @reports + [report], state: :malformed }
 }
 

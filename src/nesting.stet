@@ -1,6 +1,6 @@
 // The fixed stack of the braces that are open on a line.
+import ./choices { Choice }
 import ./counts
-import ./keywords { Choice }
 import ./model
 
 pub const max_depth = 64

@@ -209,7 +209,7 @@ fn Parser.argument(edit self, depth: Int, has_count: Bool, is_in_tag: Bool) fail
   if kind is "number" | "date" | "time" { return @format() }
   @demand(kind is "plural" | "selectordinal" | "select", :expected_kind, @at - kind.size)
   @demand(not is_in_tag, :choice_in_tag, @at - kind.size)
-  @punctuation(',', if kind == "plural" { :expected_comma } else { :expected_choice_comma })
+  @punctuation(',', if kind == "plural" { :expected_plural_comma } else { :expected_choice_comma })
   @blanks()
   if kind != "select" and @is_at("offset:") { @offset() }
 
@@ -224,7 +224,7 @@ fn Parser.argument(edit self, depth: Int, has_count: Bool, is_in_tag: Bool) fail
 
   if selectors.has("other") { return }
   fail Stop.problem(
-    if kind == "plural" { :missing_other } else { :missing_choice_other },
+    if kind == "plural" { :missing_plural_other } else { :missing_choice_other },
     opened_at,
   )
 }
@@ -263,7 +263,7 @@ fn Parser.selector(edit self) -> Text {
     selector is "zero" | "one" | "two" | "few" | "many" | "other"
   }
 
-  @demand(is_valid, :expected_selector, @at - selector.size)
+  @demand(is_valid, :expected_category, @at - selector.size)
   selector
 }
 

@@ -1,5 +1,4 @@
 // What can be wrong with a line of a catalog.
-import ./keywords { Choice }
 
 pub table Problem       | message: Str {
   expected_key          | "expected a key"
@@ -14,24 +13,16 @@ pub table Problem       | message: Str {
   expected_kind         | "expected plural, select, selectordinal, number, date or time"
   expected_format_end   | `expected '}' or ',' after the placeholder's kind`
   bad_style             | `a style can't hold '{' or '\'`
-  expected_comma        | "expected ',' after 'plural'"
+  expected_plural_comma | "expected ',' after 'plural'"
   expected_choice_comma | "expected ',' after the choice's kind"
   bad_offset            | "expected digits and a blank after 'offset:'"
-  expected_selector     | "expected zero, one, two, few, many, other or =N"
+  expected_category     | "expected zero, one, two, few, many, other or =N"
   expected_select_name  | "expected a name as the selector"
   expected_branch       | `expected '{' after the selector`
-  missing_other         | "this plural has no 'other' branch"
+  missing_plural_other  | "this plural has no 'other' branch"
   missing_choice_other  | "this choice has no 'other' branch"
   unclosed_tag          | "this '<' is never closed"
   choice_in_tag         | "a tag can't hold a choice"
-}
-
-// The state table treats every choice as a plural. This gives the others their own words.
-pub table worded_for(choice: Choice?, problem: Problem) -> Problem {
-  some(:ordinal) or some(:select) | :expected_comma    => :expected_choice_comma
-  some(:ordinal) or some(:select) | :missing_other     => :missing_choice_other
-  some(:select)                   | :expected_selector => :expected_select_name
-  _                               | _                  => problem
 }
 
 // Lines and columns start at 1, and a column counts characters.

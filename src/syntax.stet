@@ -40,7 +40,7 @@ pub type State =
   | after_format  // After a kind that isn't a choice, such as "date".
   | style
   | before_selector
-  | category       // A selector such as "one", or in a select, any name.
+  | selector_word  // A selector such as "one", or in a select, any name.
   | before_offset  // After "offset:".
   | offset
   | before_number
@@ -73,10 +73,16 @@ pub spec fn State.place(self) -> Place {
     :escape | :hex_4 | :hex_3 | :hex_2 | :hex_1 => :character
     :tail_3 | :tail_2 | :tail_1 | :after_e0 | :after_ed | :after_f0 | :after_f4 => :character
     :before_name | :name | :after_name | :before_kind | :kind | :after_kind => :argument
-    :before_selector | :category | :before_number | :number | :after_selector => :argument
+    :before_selector | :selector_word | :before_number | :number | :after_selector => :argument
     :before_offset | :offset | :after_format | :style => :argument
     :malformed | :malformed_escape => :malformed
   }
+}
+
+// Whether it's in a choice's own syntax, past the kind.
+pub spec fn State.is_in_choice(self) -> Bool {
+  self is :after_kind | :before_offset | :offset
+    or self is :before_selector | :selector_word | :before_number | :number | :after_selector
 }
 
 pub spec fn State.is_text_or_tag(self) -> Bool { @place() is :text | :tag }
@@ -98,9 +104,9 @@ pub type Action =
   | begin_word  // Begins a token that should be a keyword.
   | extend_word  // Copies it, and adds it to the word.
   | end_kind  // Checks that the word is a kind, notes which, and leaves it.
-  | end_category  // Checks that the word is one of the choice's selectors, and leaves it.
+  | end_selector  // Checks that the word is one of the choice's selectors, and leaves it.
   | begin_offset  // Checks that the word is "offset" and that one may come here, and copies it.
-  | begin_number  // Checks that the choice isn't a select, and begins a token.
+  | begin_number  // Checks that the choice counts, and begins a token.
   | open_brace  // Copies it, and pushes a scope.
   | close_brace  // Copies it, and pops a scope if there is one.
   | open_placeholder  // Opens a brace in text or a tag. It may turn out to be a choice's.
@@ -113,23 +119,27 @@ pub type Action =
   | reject(Problem)  // Reports a problem at this byte, and leaves it.
   | reject_token(Problem)  // Reports a problem where its token began, and leaves it.
   | reject_tag  // Reports that the tag is never closed, and leaves it.
+  | reject_no_comma  // Reports the choice's `no_comma` at this byte, and leaves it.
+  | reject_selector  // Reports the choice's `bad_selector` at this byte, and leaves it.
 
 pub spec fn Action.leaves_byte(self) -> Bool {
   self is :leave
     | :release
     | :end_kind
-    | :end_category
+    | :end_selector
     | :begin_message
     | :reject(_)
     | :reject_token(_)
     | :reject_tag
+    | :reject_no_comma
+    | :reject_selector
 }
 
 // The most times in a row that one byte can be left, from this state on.
 pub spec fn State.most_leaves(self) -> Int {
   match self {
     :malformed | :malformed_escape => 0
-    :line_start | :after_cr | :before_message | :kind | :category => 2
+    :line_start | :after_cr | :before_message | :kind | :selector_word => 2
     :after_ampersand | :before_entity_name | :entity_name | :after_angle => 2
     else => 1
   }
@@ -261,19 +271,19 @@ table rule(state: State, class: Class, byte: u8) -> Step {
   // A choice. Each of its branches is text, and returns to :before_selector.
   :after_kind                   | :blank | _                  => keep(:after_kind)
   :after_kind                   | _      | ','                => keep(:before_selector)
-  :after_kind                   | _      | _                  => reject(:expected_comma)
+  :after_kind                   | _      | _                  => go(:reject_no_comma, :malformed)
 
   :before_selector              | :blank | _                  => keep(:before_selector)
-  :before_selector              | :name  | _                  => go(:begin_word, :category)
+  :before_selector              | :name  | _                  => go(:begin_word, :selector_word)
   :before_selector              | _      | '='                => go(:begin_number, :before_number)
   :before_selector              | _      | '}'                => go(:close_choice, :text)
-  :before_selector              | _      | _                  => reject(:expected_selector)
-  :category                     | :name  | _                  => go(:extend_word, :category)
-  :category                     | _      | ':'                => go(:begin_offset, :before_offset)
-  :category                     | _      | _                  => go(:end_category, :after_selector)
+  :before_selector              | _      | _                  => go(:reject_selector, :malformed)
+  :selector_word                | :name  | _                  => go(:extend_word, :selector_word)
+  :selector_word                | _      | ':'                => go(:begin_offset, :before_offset)
+  :selector_word                | _      | _                  => go(:end_selector, :after_selector)
   :before_number or :number     | _      | '0'..='9'          => keep(:number)
-  :before_number                | _      | _                  => reject_token(:expected_selector)
-  :number                       | :name  | _                  => reject_token(:expected_selector)
+  :before_number                | _      | _                  => reject_token(:expected_category)
+  :number                       | :name  | _                  => reject_token(:expected_category)
   :number or :after_selector    | :blank | _                  => keep(:after_selector)
   :number or :after_selector    | _      | '{'                => go(:open_brace, :text)
   :number or :after_selector    | _      | _                  => reject(:expected_branch)

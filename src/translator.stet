@@ -1,4 +1,5 @@
 // Runs the state table over a catalog that arrives in pieces, and writes the test catalog.
+import ./choices { Choice }
 import ./columns { Awaited }
 import ./config { Config }
 import ./counts
@@ -214,8 +215,8 @@ inline fn Translator.act<E>(
       @end_kind(report)
       return 0
     }
-    :end_category => {
-      @end_category(report)
+    :end_selector => {
+      @end_selector(report)
       return 0
     }
     :begin_offset => {
@@ -224,9 +225,7 @@ inline fn Translator.act<E>(
     }
     :begin_number => {
       @begin_token(byte)
-      if @nesting.innermost.choice is some(:select) {
-        @reject(:expected_selector, @token_column, report)
-      }
+      if not @choice().counts { @reject(@choice().bad_selector, @token_column, report) }
     }
     :open_brace => {
       @open_brace(report)
@@ -277,6 +276,14 @@ inline fn Translator.act<E>(
     }
     :reject_tag => {
       @reject(:unclosed_tag, @tag_column, report)
+      return 0
+    }
+    :reject_no_comma => {
+      @reject(@choice().no_comma, @column, report)
+      return 0
+    }
+    :reject_selector => {
+      @reject(@choice().bad_selector, @column, report)
       return 0
     }
   }
@@ -381,28 +388,36 @@ fn Translator.end_kind(edit self, report: fn(Report)) {
   choice = @word.choice() else return @reject(:expected_kind, @token_column, report)
   if @around_placeholder is not :text { return @reject(:choice_in_tag, @token_column, report) }
   @nesting.innermost.choice = choice
-  if choice is not :select { @nesting.innermost.has_count = true }
-  @allows_offset = choice is not :select
+  if choice.counts { @nesting.innermost.has_count = true }
+  @allows_offset = choice.counts
 }
 
-fn Translator.end_category(edit self, report: fn(Report)) {
-  claim @model() == (old self).model().end_category()
+// The kind of choice whose own syntax is being read.
+fn Translator.choice(self) -> Choice {
+  claim result == @model().choice()
+
+  @nesting.innermost.choice else panic("a choice's kind comes before its selectors")
+}
+
+fn Translator.end_selector(edit self, report: fn(Report)) {
+  claim @model() == (old self).model().end_selector()
 
   if @word == keywords.other { @nesting.innermost.has_other = true }
-  if not @word.is_selector(@nesting.innermost.choice) {
-    @reject(:expected_selector, @token_column, report)
-  }
+  if not @word.is_selector(@choice()) { @reject(@choice().bad_selector, @token_column, report) }
 }
 
+// The state table can't tell "offset" from a selector, so a colon after either comes here.
 fn Translator.begin_offset(edit self, report: fn(Report)) {
   claim @model() == (old self).model().begin_offset()
 
   if @word == keywords.offset and @allows_offset {
     @allows_offset = false
-  } else if @word != keywords.offset and @word.is_selector(@nesting.innermost.choice) {
+  } else if @word != keywords.offset and @word.is_selector(@choice()) {
+    // In "other:", the selector is good. The mistake is the colon, which stands where a "{" should.
     @reject(:expected_branch, @column, report)
   } else {
-    @reject(:expected_selector, @token_column, report)
+    // A misplaced "offset:" is blamed as a whole, even in a select, where "offset" is a good name.
+    @reject(@choice().bad_selector, @token_column, report)
   }
 }
 
@@ -430,8 +445,8 @@ fn Translator.close_choice(edit self, report: fn(Report)) {
   proved require @nesting.depth > 0
   claim @model() == (old self).model().close_choice()
 
-  choice = @nesting.innermost
-  if not choice.has_other { @reject(:missing_other, choice.column, report) }
+  scope = @nesting.innermost
+  if not scope.has_other { @reject(@choice().no_other, scope.column, report) }
   @nesting.close()
 }
 
@@ -472,7 +487,9 @@ fn Translator.end_line(edit self, line_break: u8, report: fn(Report)) {
 
 // The rest of the line is then copied as it is.
 fn Translator.reject(edit self, problem: Problem, column: Int, report: fn(Report)) {
-  @send(problems.worded_for(@nesting.innermost.choice, problem), column, report)
+  claim @model() == (old self).model().reject(problem, column)
+
+  @send(problem, column, report)
   @state = :malformed
 }
 

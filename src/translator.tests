@@ -148,16 +148,16 @@ test reported {
   `k={g, select, male {}}`               => "1:3 missing_choice_other"
   `k={g, select, a {} =1 {}}`            => "1:20 expected_select_name"
   `k={g, select, {}}`                    => "1:15 expected_select_name"
-  `k={n, selectordinal, male {}}`        => "1:22 expected_selector"
+  `k={n, selectordinal, male {}}`        => "1:22 expected_category"
   `k={n, selectordinal, =1 {}}`          => "1:3 missing_choice_other"
-  `k={n, plural}`                        => "1:13 expected_comma"
-  `k={n, plural, another {}}`            => "1:15 expected_selector"
-  `k={n, plural, =1.5 {}}`               => "1:15 expected_selector"
-  `k={n, plural, = {}}`                  => "1:15 expected_selector"
+  `k={n, plural}`                        => "1:13 expected_plural_comma"
+  `k={n, plural, another {}}`            => "1:15 expected_category"
+  `k={n, plural, =1.5 {}}`               => "1:15 expected_category"
+  `k={n, plural, = {}}`                  => "1:15 expected_category"
   `k={n, plural, other}`                 => "1:20 expected_branch"
-  `k={n, plural,}`                       => "1:3 missing_other"
-  `k={n,plural,one{{m,plural,other{}}}}` => "1:3 missing_other"
-  `k={n,plural,other{{m,plural,one{}}}}` => "1:19 missing_other"
+  `k={n, plural,}`                       => "1:3 missing_plural_other"
+  `k={n,plural,one{{m,plural,other{}}}}` => "1:3 missing_plural_other"
+  `k={n,plural,other{{m,plural,one{}}}}` => "1:19 missing_plural_other"
   `k={n, plural, other {a}`              => "1:3 unclosed_brace"
   `k={n, plural, other {a`               => "1:3 unclosed_brace, 1:21 unclosed_brace"
 }
@@ -196,8 +196,8 @@ test "a plural or an ordinal may have one offset, before its first selector" {
     == `likes = [{n, plural, offset:1 =1 {Ýöû~~~} other {Ýöû åñď # ṁöŕé~~~~~~~ ~~~}}]`
   expect reported("k=\{n,selectordinal,offset:007\tother\{}}") == ""
   expect reported(`k={n,plural,offset:1 other{{m,plural,offset:2 other{}}}}`) == ""
-  expect reported(`k={n,plural,offset:1 offset:2 other{}}`) == "1:22 expected_selector"
-  expect reported(`k={n,plural,=1{}offset:1 other{}}`) == "1:17 expected_selector"
+  expect reported(`k={n,plural,offset:1 offset:2 other{}}`) == "1:22 expected_category"
+  expect reported(`k={n,plural,=1{}offset:1 other{}}`) == "1:17 expected_category"
   expect reported(`k={g,select,offset:1 other{}}`) == "1:13 expected_select_name"
   expect reported(`k={g,select,offset{}other{}}`) == ""
   expect reported(`k={n,plural,other:{}}`) == "1:18 expected_branch"

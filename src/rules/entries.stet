@@ -1,5 +1,6 @@
 // Proves that every well-formed line is accepted, and translated as grammar.stet says.
 import /src/accents
+import /src/choices { Choice }
 import /src/config { Config }
 import /src/growth
 import /src/keywords
@@ -208,7 +209,7 @@ proof fn reads_keyword(from: Model, word: [u8]) {
 
   spec to = from.read_all(word)
   claim copies(from, word) and to.word == keywords.empty.followed_by_all(word)
-  claim to.state == if from.state is :before_kind { State.kind } else { State.category }
+  claim to.state == if from.state is :before_kind { State.kind } else { State.selector_word }
 
   if word.size > 1 {
     reads_keyword(from, word[..word.size - 1])
@@ -287,7 +288,7 @@ proof fn reads_kind(from: Model, head: Head, next: u8) {
   reads_kept_run(ended, after)
 }
 
-spec fn choice_of(head: Head) -> keywords.Choice {
+spec fn choice_of(head: Head) -> Choice {
   if head.is_select() {
     :select
   } else if head.kind.word == "plural".bytes {
@@ -338,7 +339,7 @@ proof fn reads_offset(from: Model, digits: Spaced) {
   reads_joined(from, start + digits.word, digits.after)
 }
 
-spec fn is_in_select(current: Model) -> Bool { current.nesting.innermost.choice is some(:select) }
+spec fn is_in_select(current: Model) -> Bool { current.choice() is :select }
 
 spec fn noting_other(nesting: Nesting, has_other: Bool) -> Nesting {
   Nesting {
