@@ -1,7 +1,7 @@
 // How much longer a translation is expected to be. Short labels grow the most for their size.
 
 // The number of characters of padding for a branch with this many visible characters.
-pub table padding(length: Size) -> Size {
+pub table amount(length: Size) -> Size {
   0..=10  => length
   11..=15 => 11
   16..=20 => 14
@@ -24,17 +24,17 @@ pub spec fn promised(length: Int) -> Int {
   max(length, 0)
 }
 
-claim every length: Size { padding(length) == promised(length) }
+claim every length: Size { amount(length) == promised(length) }
 
 // A branch grows by at least 30%, so that a tight screen shows, and at most doubles.
-claim every length: Size { 3 * length <= 10 * padding(length) <= 10 * length }
+claim every length: Size { 3 * length <= 10 * amount(length) <= 10 * length }
 
 // A longer text never gets less padding, as it would at the edges of a table of percentages.
 claim every shorter: Size, longer: Size {
-  if shorter <= longer { padding(shorter) <= padding(longer) }
+  if shorter <= longer { amount(shorter) <= amount(longer) }
 }
 
-test padding {
+test amount {
   0    => 0
   1    => 1
   10   => 10

@@ -77,11 +77,15 @@ fn translate(
   outcome
 }
 
+// The runtime passes on an argument's byte that isn't UTF-8 as a private-use character, which would
+// pass for a pad. So this checks the bytes that were really given.
+fn parse_pad(argument: Str) -> Pad? { Pad.from_utf8(system.raw_name_bytes(argument)) }
+
 fn main() -> u8 {
   claim never panics except [counts.add]
 
   options = cli.read<Options>("pseudoloc") catch e { return cli.report(e) }
-  pad = Pad.from_utf8(system.raw_name_bytes(options.pad)) else return cli.report(
+  pad = parse_pad(options.pad) else return cli.report(
     cli.invalid("pseudoloc", "--pad has to be exactly one code point, in UTF-8")
   )
 

@@ -1,6 +1,5 @@
 // A buffer of a fixed size for the test catalog.
 import ./accents
-import ./padding { Row, row_bytes }
 
 pub const capacity = 1 << 17
 
@@ -8,7 +7,7 @@ pub type Output {
   bytes: Box<[u8; capacity]>,
   size: Size = 0,
   pub readonly flushed: ProofOnly<List<u8>> = proof_only([]),  // All that was passed to `write`.
-  last_flushed: u8? = none,
+  last_flushed: u8? = none,  // So that `last` doesn't depend on when the buffer was flushed.
 } where size <= capacity
   claim @last_flushed == @flushed.last()
 
@@ -47,7 +46,7 @@ pub fn flush_is_recorded(edit output: Output) -> List<u8> {
   written
 }
 
-// Call this before writing, since only `pad` flushes by itself.
+// Call this before writing, since no write flushes by itself.
 pub fn Output.make_room<E>(edit self, needed: Size, write: fn([u8]) fails E) {
   require needed <= capacity
   claim if succeeds { @contents() == (old self).contents() and @room() >= needed }
@@ -62,6 +61,16 @@ pub fn Output.put(edit self, byte: u8) {
 
   @bytes[@size] = byte
   @size += 1
+}
+
+// Writes the first `size` bytes. It stores them all, since a copy of a fixed size is quicker.
+pub inline fn Output.put_first(edit self, bytes: [u8], size: Size) {
+  proved require size <= bytes.size <= @room()
+  claim @contents() == (old self).contents() + bytes[..size]
+  claim @room() == (old self).room() - size
+
+  @bytes[@size..@size + bytes.size].copy_from(bytes)
+  @size += size
 }
 
 // Copies bytes for as long as they pass the test and fit, and returns how many it took.
@@ -112,50 +121,4 @@ pub fn Output.drop_last(edit self) {
   claim @contents() == (old self).contents()[..(old self).contents().size - 1]
 
   @size -= 1
-}
-
-// Writes exactly `count` characters, which may be more than the buffer holds.
-pub inline fn Output.pad<E>(
-  edit self,
-  row: Row,
-  count: Size,
-  escapes_first: Bool,
-  write: fn([u8]) fails E,
-) {
-  claim if succeeds {
-    @contents() == (old self).contents() + row.pad.filler(count, escapes_first)
-  }
-
-  var remaining = count, word = 8
-  if escapes_first and count > 0 {
-    @make_room(padding.max_spelling_bytes, write)
-    _ = @put_while(row.pad.unicode_escape(), _ => true)
-    remaining -= 1
-    word -= 1
-  }
-
-  while remaining > word {
-    invariant 7 <= word <= 8
-    invariant @contents() + row.pad.words(remaining, word)
-      == (old self).contents() + row.pad.filler(count, escapes_first)
-
-    @make_room(row_bytes, write)
-    @put_word(row, word - 1)
-    @put(' ')
-    remaining -= word
-    word = 8
-  }
-
-  @make_room(row_bytes, write)
-  @put_word(row, remaining)
-}
-
-// Stores the whole row, which is quicker than a loop, and keeps the first `count` characters.
-inline fn Output.put_word(edit self, row: Row, count: Size) {
-  proved require count <= 8 and @room() >= row_bytes
-  claim @contents() == (old self).contents() + row.pad.spelling().repeat(count)
-  claim count == 8 or @room() > 0
-
-  @bytes[@size..@size + row_bytes].copy_from(row.bytes)
-  @size += count * row.width
 }

@@ -1,10 +1,26 @@
-// The character that pads a message, and how a catalog has to spell it for the app to show it.
+// The character that pads a message, how a catalog has to spell it for the app to show it, and how
+// padding is laid out. growth.stet says how much of it there is.
+import ./output { Output }
 
-// Any one code point, as UTF-8.
-pub type Pad { buffer: [u8; 4], size: Size } where 1 <= size <= 4
+// Padding comes in words, so that it can wrap as a translation would. A word's last character is a
+// space, apart from the last word's, since a screen might trim that.
+const word_length = 8
+
+const max_spelling_bytes = 6
+const max_word_bytes = word_length * max_spelling_bytes
+
+// Any one code point.
+pub type Pad {
+  buffer: [u8; 4],  // Its UTF-8, which takes `size` bytes.
+  size: Size,
+  word: [u8; max_word_bytes],  // Its spelling, repeated so that one copy writes any word.
+  spelling_size: Size,
+} where 1 <= size <= 4 and spelling_size <= max_spelling_bytes
   claim is_code_point(@buffer[..@size])
+  claim @spelling_size == spell(@buffer[..@size]).size
+  claim @word[..word_length * @spelling_size] == spell(@buffer[..@size]).repeat(word_length)
 
-pub const tilde = Pad { buffer: ['~', 0, 0, 0], size: 1 }
+pub const tilde = Pad.from_utf8("~") else panic("a tilde is a code point")
 
 pub spec fn is_code_point(bytes: [u8]) -> Bool {
   bytes.size > 0 and utf8_whole(bytes, 0) and bytes.size == utf8_width(bytes[0])
@@ -16,27 +32,29 @@ pub fn Pad.from_utf8(bytes: [u8]) -> Pad? {
 
   (_, size) = try bytes.decode_char(0)
   if size != bytes.size { return none }
-  var buffer = [u8(0); 4]
+  var buffer = [u8(0); 4], word = [u8(0); max_word_bytes]
   buffer[..size].copy_from(bytes)
-  Pad { buffer, size }
+  spelling = spell(bytes)
+  word[..word_length * spelling.size].copy_from(spelling.repeat(word_length))
+  Pad { buffer, size, word, spelling_size: spelling.size }
 }
 
 pub fn Pad.utf8(self) -> [u8] { @buffer[..@size] }
-
-pub const max_spelling_bytes = 6
+pub fn Pad.spelling(self) -> [u8] { spell(@utf8()) }
 
 // What would be read as syntax is escaped.
-pub fn Pad.spelling(self) -> [u8] {
+fn spell(code_point: [u8]) -> [u8] {
+  require 1 <= code_point.size <= 4
   claim 1 <= result.size <= max_spelling_bytes
 
-  match @buffer[0] {
+  match code_point[0] {
     '{' => `\{`.bytes
     '}' => `\}`.bytes
     '#' => `\#`.bytes
     '\\' => `\\`.bytes
     '\n' => `\n`.bytes
     '\r' => `\u000D`.bytes
-    else => @utf8()
+    else => code_point
   }
 }
 
@@ -56,7 +74,52 @@ pub fn Pad.unicode_escape(self) -> [u8; max_spelling_bytes] {
   ['\\', 'u', '0', '0', digits[@buffer[0] / 16], digits[@buffer[0] % 16]]
 }
 
-// This many characters of padding.
+// Writes exactly `count` characters, which may be more than the output's buffer holds.
+pub inline fn Pad.fill<E>(
+  self,
+  edit output: Output,
+  count: Size,
+  escapes_first: Bool,
+  write: fn([u8]) fails E,
+) {
+  claim if succeeds {
+    output.contents() == (old output).contents() + @filler(count, escapes_first)
+  }
+
+  var remaining = count, left_in_word = word_length
+  if escapes_first and count > 0 {
+    output.make_room(max_spelling_bytes, write)
+    _ = output.put_while(@unicode_escape(), _ => true)
+    remaining -= 1
+    left_in_word -= 1
+  }
+
+  while remaining > left_in_word {
+    invariant word_length - 1 <= left_in_word <= word_length
+    invariant output.contents() + @words(remaining, left_in_word)
+      == (old output).contents() + @filler(count, escapes_first)
+
+    output.make_room(max_word_bytes, write)
+    @put_repeated(edit output, left_in_word - 1)
+    output.put(' ')
+    remaining -= left_in_word
+    left_in_word = word_length
+  }
+
+  output.make_room(max_word_bytes, write)
+  @put_repeated(edit output, remaining)
+}
+
+inline fn Pad.put_repeated(self, edit output: Output, count: Size) {
+  proved require count <= word_length and output.room() >= max_word_bytes
+  claim output.contents() == (old output).contents() + @spelling().repeat(count)
+  claim count == word_length or output.room() > 0
+
+  output.put_first(@word, count * @spelling_size)
+}
+
+// What `fill` has to write. These two give a word's length in their own numbers, so that a slip in
+// `word_length` would be caught.
 pub spec fn Pad.filler(self, count: Int, escapes_first: Bool) -> [u8] {
   require count >= 0
 
@@ -67,30 +130,9 @@ pub spec fn Pad.filler(self, count: Int, escapes_first: Bool) -> [u8] {
   }
 }
 
-// Padding comes in words, so that it can wrap as a translation would. Each ends with a space, apart
-// from the last, since a screen might trim that.
 pub spec fn Pad.words(self, count: Int, first_word: Int) -> [u8] {
   require count >= 0, first_word > 0
 
   if count <= first_word { return @spelling().repeat(count) }
   @spelling().repeat(first_word - 1) + [' '] + @words(count - first_word, 8)
-}
-
-pub const row_bytes = 8 * max_spelling_bytes
-
-// A pad that's been spelled eight times, so that one copy writes a word of any length.
-pub type Row {
-  pub readonly pad: Pad,
-  pub readonly bytes: [u8; row_bytes],
-  pub readonly width: Size,
-} where width <= max_spelling_bytes
-  claim @width == @pad.spelling().size and @bytes[..8 * @width] == @pad.spelling().repeat(8)
-
-pub fn Row.new(pad: Pad) -> Row {
-  claim result.pad == pad
-
-  width = pad.spelling().size
-  var bytes = [u8(0); row_bytes]
-  bytes[..8 * width].copy_from(pad.spelling().repeat(8))
-  Row { pad, bytes, width }
 }

@@ -9,7 +9,6 @@ import ./keywords { Word }
 import ./model { Model }
 import ./nesting { Nesting, Scope, max_depth }
 import ./output { Output }
-import ./padding { Row }
 import ./problems { Problem, Report }
 import ./syntax { State, Step }
 
@@ -17,8 +16,7 @@ import ./syntax { State, Step }
 const max_action_bytes = 4
 
 pub type Translator {
-  has_markup: Bool,
-  padding: Row,
+  config: Config,
   output: Output,
   nesting: Nesting,
   state: State = :line_start,
@@ -38,7 +36,7 @@ pub type Translator {
 
 pub spec fn Translator.model(self) -> Model {
   Model {
-    config: Config { has_markup: @has_markup, pad: @padding.pad },
+    config: @config,
     catalog: @output.contents(),
     reports: @reported,
     nesting: @nesting.model(),
@@ -59,12 +57,7 @@ pub spec fn Translator.model(self) -> Model {
 pub fn Translator.new(config: Config) -> Translator {
   claim result.model() == model.fresh(config)
 
-  Translator {
-    has_markup: config.has_markup,
-    padding: Row.new(config.pad),
-    output: Output.new(),
-    nesting: Nesting.new(),
-  }
+  Translator { config, output: Output.new(), nesting: Nesting.new() }
 }
 
 // Translates the next piece of the catalog, which may be cut anywhere. All of its output has been
@@ -322,7 +315,7 @@ fn Translator.accent_run(edit self, input: [u8]) -> Size {
   claim @model().read_all(input[result..]) == (old self).model().read_all(input)
   claim if (old self).model().is_sound() { @model().is_sound() }
 
-  has_markup = @has_markup
+  has_markup = @config.has_markup
   taken = @output.accent_while(input, byte => syntax.is_only_accented(byte, has_markup))
   proof model.reads_accented_run((old self).model(), input[..taken])
   proof model.reads_in_two((old self).model(), input, taken)
@@ -354,7 +347,7 @@ fn Translator.hold<E>(edit self, byte: u8, write: fn([u8]) fails E) {
 
   @held.push(byte)
   @pass_ascii(1)
-  if not @has_markup or @held.is_too_long() { @release(write) }
+  if not @config.has_markup or @held.is_too_long() { @release(write) }
 }
 
 fn Translator.release<E>(edit self, write: fn([u8]) fails E) {
@@ -454,8 +447,9 @@ fn Translator.pad<E>(edit self, write: fn([u8]) fails E) {
   claim if succeeds { @model() == (old self).model().pad() }
   claim if succeeds { @output.room() >= max_action_bytes }
 
-  escapes_first = @has_markup and @padding.pad.may_make_markup(@output.last())
-  @output.pad(@padding, growth.padding(@nesting.innermost.visible_length), escapes_first, write)
+  count = growth.amount(@nesting.innermost.visible_length)
+  escapes_first = @config.has_markup and @config.pad.may_make_markup(@output.last())
+  @config.pad.fill(edit @output, count, escapes_first, write)
   @output.make_room(max_action_bytes, write)
 }
 

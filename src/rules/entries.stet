@@ -112,15 +112,22 @@ proof fn source_of_padded(config: Config, parts: [Part], has_count: Bool) {
 proof fn source_of_words(pad: Pad, count: Int) {
   require count >= 0
 
-  spec words = grammar.in_words(grammar.part_for(pad), count)
+  spec part = grammar.part_for(pad)
+  spec words = grammar.in_words(part, count)
   claim source_of(words) == pad.words(count, 8)
   claim if count > 0 { source_of(words[1..]) == pad.words(count - 1, 7) }
 
   if count > 8 { source_of_words(pad, count - 8) }
   first_word = if count > 8 { 7 } else { count }
-  source_of_repeated(grammar.part_for(pad), first_word)
-  if count > 0 { source_of_repeated(grammar.part_for(pad), first_word - 1) }
-  prove grammar.part_for(pad).source() == pad.spelling()
+  source_of_repeated(part, first_word)
+  if count > 0 { source_of_repeated(part, first_word - 1) }
+  prove part.source() == pad.spelling()
+  if count > 8 {
+    // Splitting off the first word makes this proof quicker.
+    prove words[1..] == [part].repeat(6) + characters(" ") + grammar.in_words(part, count - 8)
+  } else if count > 0 {
+    prove words[1..] == [part].repeat(count - 1)
+  }
 }
 
 proof fn source_of_repeated(part: Part, count: Int) {
