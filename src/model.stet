@@ -49,7 +49,7 @@ pub spec fn Nesting.has_branches_in_choices(self) -> Bool {
   every depth in 0..@outer.size { depth % 2 == 0 or @outer[depth].choice is not none }
 }
 
-// Where each brace that it holds opened, from left to right.
+// Where each brace that it stores opened, from left to right.
 pub spec fn Nesting.columns(self) -> [Int] {
   (@outer + [@innermost])[1..].map(scope => scope.column)
 }

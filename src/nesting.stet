@@ -62,14 +62,14 @@ pub fn Nesting.close(edit self) {
 }
 
 // The number of open braces whose columns are known.
-pub fn Nesting.held(self) -> Size { min(@depth, max_depth) }
+pub fn Nesting.stored_depth(self) -> Size { min(@depth, max_depth) }
 
 // Where one of those opened, counting from the left.
 pub fn Nesting.opened_at(self, index: Size) -> Int {
-  require index < @held()
+  require index < @stored_depth()
   claim result == @model().columns()[index]
 
-  if index + 1 < @held() { @outer[index + 1].column } else { @innermost.column }
+  if index + 1 < @stored_depth() { @outer[index + 1].column } else { @innermost.column }
 }
 
 pub fn Nesting.clear(edit self) {

@@ -15,22 +15,26 @@ import ./syntax { State, Step }
 // The most that one action writes, apart from padding and what was held.
 const max_action_bytes = 4
 
+// What's known about the line that's being read, apart from its braces. Each line gets a new one.
+type Line {
+  column: Size = 1,  // The column of the next character.
+  awaited: Awaited = columns.nothing,
+  token_column: Int = 1,
+  tag_column: Int = 1,
+  around_character: State = :text,    // Where the last escape or UTF-8 character began.
+  around_placeholder: State = :text,  // Where the last placeholder opened.
+  word: Word = keywords.empty,
+  held: Held = Held.new(),
+  allows_offset: Bool = false,  // Whether "offset:" may come next.
+}
+
 pub type Translator {
   config: Config,
   output: Output,
   nesting: Nesting,
   state: State = :line_start,
-  around_character: State = :text,    // Where the last escape or UTF-8 character began.
-  around_placeholder: State = :text,  // Where the last placeholder opened.
-  line: Size = 1,
-  column: Size = 1,  // The column of the next character.
-  awaited: Awaited = columns.nothing,
-  token_column: Int = 1,
-  tag_column: Int = 1,
-  word: Word = keywords.empty,
-  held: Held = Held.new(),
-  // Whether "offset:" may come next.
-  allows_offset: Bool = false,
+  line_number: Size = 1,
+  line: Line = Line {},
   reported: ProofOnly<List<model.Report>> = proof_only([]),  // All that was passed to `report`.
 }
 
@@ -41,16 +45,16 @@ pub spec fn Translator.model(self) -> Model {
     reports: @reported,
     nesting: @nesting.model(),
     state: @state,
-    around_character: @around_character,
-    around_placeholder: @around_placeholder,
-    line: @line,
-    column: @column,
-    awaited: @awaited,
-    token_column: @token_column,
-    tag_column: @tag_column,
-    word: @word,
-    held: @held.bytes(),
-    allows_offset: @allows_offset,
+    around_character: @line.around_character,
+    around_placeholder: @line.around_placeholder,
+    line: @line_number,
+    column: @line.column,
+    awaited: @line.awaited,
+    token_column: @line.token_column,
+    tag_column: @line.tag_column,
+    word: @line.word,
+    held: @line.held.bytes(),
+    allows_offset: @line.allows_offset,
   }
 }
 
@@ -163,19 +167,19 @@ inline fn Translator.act<E>(
     :keep => @keep(byte)
     :keep_margin => {
       @output.put(byte)
-      @column = 1
-      @awaited = columns.nothing
+      @line.column = 1
+      @line.awaited = columns.nothing
     }
     :accent => never
     :begin_token => @begin_token(byte)
     :begin_character => {
       @begin_token(byte)
-      @around_character = from
+      @line.around_character = from
       if from is :text { @lengthen(1) }
     }
     :end_character => {
       @keep(byte)
-      @state = @around_character
+      @state = @line.around_character
     }
     :number_sign => {
       @keep(byte)
@@ -192,17 +196,17 @@ inline fn Translator.act<E>(
       @lengthen(1)
     }
     :begin_tag => {
-      @tag_column = @column - 1
+      @line.tag_column = @line.column - 1
       @copy_held(write)
       @keep(byte)
     }
     :begin_word => {
       @begin_token(byte)
-      @word = keywords.empty.followed_by(byte)
+      @line.word = keywords.empty.followed_by(byte)
     }
     :extend_word => {
       @keep(byte)
-      @word = @word.followed_by(byte)
+      @line.word = @line.word.followed_by(byte)
     }
     :end_kind => {
       @end_kind(report)
@@ -218,7 +222,7 @@ inline fn Translator.act<E>(
     }
     :begin_number => {
       @begin_token(byte)
-      if not @choice().counts { @reject(@choice().bad_selector, @token_column, report) }
+      if not @choice().counts { @reject(@choice().bad_selector, @line.token_column, report) }
     }
     :open_brace => {
       @open_brace(report)
@@ -229,14 +233,14 @@ inline fn Translator.act<E>(
       @keep(byte)
     }
     :open_placeholder => {
-      @around_placeholder = from
+      @line.around_placeholder = from
       @open_brace(report)
       @keep(byte)
     }
     :close_placeholder => {
       @nesting.close()
       @keep(byte)
-      @state = @around_placeholder
+      @state = @line.around_placeholder
     }
     :close_branch => {
       @close_branch(write, report)
@@ -260,23 +264,23 @@ inline fn Translator.act<E>(
     }
     :end_line => @end_line(byte, report)
     :reject(problem) => {
-      @reject(problem, @column, report)
+      @reject(problem, @line.column, report)
       return 0
     }
     :reject_token(problem) => {
-      @reject(problem, @token_column, report)
+      @reject(problem, @line.token_column, report)
       return 0
     }
     :reject_tag => {
-      @reject(:unclosed_tag, @tag_column, report)
+      @reject(:unclosed_tag, @line.tag_column, report)
       return 0
     }
     :reject_no_comma => {
-      @reject(@choice().no_comma, @column, report)
+      @reject(@choice().no_comma, @line.column, report)
       return 0
     }
     :reject_selector => {
-      @reject(@choice().bad_selector, @column, report)
+      @reject(@choice().bad_selector, @line.column, report)
       return 0
     }
   }
@@ -289,8 +293,8 @@ fn Translator.keep(edit self, byte: u8) {
   claim @model() == (old self).model().keep(byte)
 
   @output.put(byte)
-  counts.add(edit @column, Int(not @awaited.accepts(byte)))
-  @awaited = @awaited.after(byte)
+  counts.add(edit @line.column, Int(not @line.awaited.accepts(byte)))
+  @line.awaited = @line.awaited.after(byte)
 }
 
 // Most bytes are in runs that repeat one step. These two loops take a run at once, so that a byte's
@@ -309,7 +313,7 @@ fn Translator.keep_run(edit self, input: [u8]) -> Size {
 }
 
 fn Translator.accent_run(edit self, input: [u8]) -> Size {
-  proved require @state is :text and @held.bytes() == [] and @output.room() >= max_action_bytes
+  proved require @state is :text and @line.held.bytes() == [] and @output.room() >= max_action_bytes
   proved require input.size > 0 and @state.step(input[0]).action is :accent
   claim 0 < result <= input.size
   claim @model().read_all(input[result..]) == (old self).model().read_all(input)
@@ -325,8 +329,8 @@ fn Translator.accent_run(edit self, input: [u8]) -> Size {
 }
 
 fn Translator.pass_ascii(edit self, count: Size) {
-  counts.add(edit @column, count)
-  if count > 0 { @awaited = columns.nothing }
+  counts.add(edit @line.column, count)
+  if count > 0 { @line.awaited = columns.nothing }
 }
 
 fn Translator.lengthen(edit self, count: Size) {
@@ -337,27 +341,27 @@ fn Translator.begin_token(edit self, byte: u8) {
   proved require @output.room() > 0
   claim @model() == (old self).model().begin_token(byte)
 
-  @token_column = @column
+  @line.token_column = @line.column
   @keep(byte)
 }
 
 fn Translator.hold<E>(edit self, byte: u8, write: fn([u8]) fails E) {
-  proved require @held.bytes().size < held.capacity
+  proved require @line.held.bytes().size < held.capacity
   claim if succeeds { @model() == (old self).model().hold(byte) }
 
-  @held.push(byte)
+  @line.held.push(byte)
   @pass_ascii(1)
-  if not @config.has_markup or @held.is_too_long() { @release(write) }
+  if not @config.has_markup or @line.held.is_too_long() { @release(write) }
 }
 
 fn Translator.release<E>(edit self, write: fn([u8]) fails E) {
   claim if succeeds { @model() == (old self).model().release() }
 
   @output.make_room(4 * held.capacity, write)
-  taken = @output.accent_while(@held.bytes(), _ => true)
-  is_count = @held.has_number_sign() and @nesting.innermost.has_count
+  taken = @output.accent_while(@line.held.bytes(), _ => true)
+  is_count = @line.held.has_number_sign() and @nesting.innermost.has_count
   @lengthen(taken - Int(is_count))
-  @held.clear()
+  @line.held.clear()
   @state = :text
 }
 
@@ -366,23 +370,26 @@ fn Translator.copy_held<E>(edit self, write: fn([u8]) fails E) {
   claim if succeeds { @output.room() > 0 }
 
   @output.make_room(held.capacity + 1, write)
-  _ = @output.put_while(@held.bytes(), _ => true)
-  @held.clear()
+  _ = @output.put_while(@line.held.bytes(), _ => true)
+  @line.held.clear()
 }
 
 fn Translator.end_kind(edit self, report: fn(Report)) {
   claim @model() == (old self).model().end_kind()
 
-  if @word.is_format() {
+  if @line.word.is_format() {
     @state = :after_format
     return
   }
 
-  choice = @word.choice() else return @reject(:expected_kind, @token_column, report)
-  if @around_placeholder is not :text { return @reject(:choice_in_tag, @token_column, report) }
+  choice = @line.word.choice() else return @reject(:expected_kind, @line.token_column, report)
+  if @line.around_placeholder is not :text {
+    return @reject(:choice_in_tag, @line.token_column, report)
+  }
+
   @nesting.innermost.choice = choice
   if choice.counts { @nesting.innermost.has_count = true }
-  @allows_offset = choice.counts
+  @line.allows_offset = choice.counts
 }
 
 // The kind of choice whose own syntax is being read.
@@ -395,22 +402,24 @@ fn Translator.choice(self) -> Choice {
 fn Translator.end_selector(edit self, report: fn(Report)) {
   claim @model() == (old self).model().end_selector()
 
-  if @word == keywords.other { @nesting.innermost.has_other = true }
-  if not @word.is_selector(@choice()) { @reject(@choice().bad_selector, @token_column, report) }
+  if @line.word == keywords.other { @nesting.innermost.has_other = true }
+  if not @line.word.is_selector(@choice()) {
+    @reject(@choice().bad_selector, @line.token_column, report)
+  }
 }
 
 // The state table can't tell "offset" from a selector, so a colon after either comes here.
 fn Translator.begin_offset(edit self, report: fn(Report)) {
   claim @model() == (old self).model().begin_offset()
 
-  if @word == keywords.offset and @allows_offset {
-    @allows_offset = false
-  } else if @word != keywords.offset and @word.is_selector(@choice()) {
+  if @line.word == keywords.offset and @line.allows_offset {
+    @line.allows_offset = false
+  } else if @line.word != keywords.offset and @line.word.is_selector(@choice()) {
     // In "other:", the selector is good. The mistake is the colon, which stands where a "{" should.
-    @reject(:expected_branch, @column, report)
+    @reject(:expected_branch, @line.column, report)
   } else {
     // A misplaced "offset:" is blamed as a whole, even in a select, where "offset" is a good name.
-    @reject(@choice().bad_selector, @token_column, report)
+    @reject(@choice().bad_selector, @line.token_column, report)
   }
 }
 
@@ -418,18 +427,18 @@ fn Translator.open_brace(edit self, report: fn(Report)) {
   claim @model() == (old self).model().open_brace()
 
   if @nesting.depth == max_depth and @state is not :malformed {
-    @reject(:too_deep, @column, report)
+    @reject(:too_deep, @line.column, report)
   }
 
-  @nesting.open(@column)
-  @allows_offset = false
+  @nesting.open(@line.column)
+  @line.allows_offset = false
 }
 
 fn Translator.close_branch<E>(edit self, write: fn([u8]) fails E, report: fn(Report)) {
   claim if succeeds { @model() == (old self).model().close_branch() }
   claim if succeeds and (old self).output.room() > 0 { @output.room() > 0 }
 
-  if @nesting.depth == 0 { return @reject(:stray_brace, @column, report) }
+  if @nesting.depth == 0 { return @reject(:stray_brace, @line.column, report) }
   @pad(write)
   @nesting.close()
 }
@@ -458,25 +467,17 @@ fn Translator.end_line(edit self, line_break: u8, report: fn(Report)) {
   claim @model() == (old self).model().end_line(line_break)
   claim @output.room() < output.capacity
 
-  for index in 0..@nesting.held() {
+  for index in 0..@nesting.stored_depth() {
     invariant @reported
-      == old @reported + model.unclosed(@line, @nesting.model().columns()[..index])
+      == old @reported + model.unclosed(@line_number, @nesting.model().columns()[..index])
 
     @send(:unclosed_brace, @nesting.opened_at(index), report)
   }
 
   @nesting.clear()
   @output.put(line_break)
-  counts.add(edit @line, 1)
-  @around_character = :text
-  @around_placeholder = :text
-  @column = 1
-  @awaited = columns.nothing
-  @token_column = 1
-  @tag_column = 1
-  @word = keywords.empty
-  @held.clear()
-  @allows_offset = false
+  counts.add(edit @line_number, 1)
+  @line = Line {}
 }
 
 // The rest of the line is then copied as it is.
@@ -488,8 +489,8 @@ fn Translator.reject(edit self, problem: Problem, column: Int, report: fn(Report
 }
 
 fn Translator.send(edit self, problem: Problem, column: Int, report: fn(Report)) {
-  report(Report { line: @line, column, problem })
-  @reported = proof_only(@reported + [model.Report { line: @line, column, problem }])
+  report(Report { line: @line_number, column, problem })
+  @reported = proof_only(@reported + [model.Report { line: @line_number, column, problem }])
 }
 
 // Shows that `reported` grows by just what `report` is given.
