@@ -81,6 +81,7 @@ pub spec fn Model.is_sound(self) -> Bool {
   if @around_character is not :style and not @around_character.is_text_or_tag() { return false }
   if not @around_placeholder.is_text_or_tag() { return false }
   if @held.size >= held.capacity or (@held != [] and @state.place() is not :held) { return false }
+  if @state.place() is :held and not @config.has_markup { return false }
   if @state.is_in_choice() and @nesting.innermost.choice is none { return false }
   if @state.place() is not :malformed and not @nesting.has_branches_in_choices() { return false }
   match @state.place() {
@@ -353,7 +354,7 @@ pub proof fn reads_kept_run(model: Model, run: [u8]) {
 
 pub proof fn reads_accented_run(model: Model, run: [u8]) {
   require model.state is :text and model.held == []
-  require every byte in run { syntax.is_only_accented(byte, model.config.has_markup) }
+  require every byte in run { State.text.step(byte).only_accents(model.config.has_markup) }
   claim model.read_all(run)
     == model.write(accents.accented(run)).pass_ascii(run.size).lengthen(run.size)
 

@@ -376,9 +376,12 @@ pub fn State.only_keeps(self, byte: u8) -> Bool {
   only_kept[Int(self)][byte]
 }
 
-// Whether a byte of text is just written as its lookalike. Without markup, that's so of one that
-// would be held too.
-pub fn is_only_accented(byte: u8, has_markup: Bool) -> Bool {
-  action = State.text.step(byte).action
-  action is :accent or (action is :hold and not has_markup)
+// Whether the step's byte is just written as its lookalike. Without markup, that's so of a "<" or a
+// "&" too, which the table would hold.
+pub fn Step.only_accents(self, has_markup: Bool) -> Bool {
+  match @action {
+    :accent => true
+    :hold => not has_markup
+    else => false
+  }
 }

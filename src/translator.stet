@@ -118,6 +118,7 @@ fn Translator.scan<E>(edit self, input: [u8], write: fn([u8]) fails E, report: f
     @state is :line_start and @output.room() < output.capacity
   }
 
+  has_markup = @config.has_markup
   var at = 0
   while at < input.size {
     invariant @model().read_all(input[at..]) == (old self).model().read_all(input)
@@ -134,11 +135,14 @@ fn Translator.scan<E>(edit self, input: [u8], write: fn([u8]) fails E, report: f
     byte = input[at]
     step = @state.step(byte)
     @output.make_room(max_action_bytes, write)
-    if step.action is :accent {
+    if step.action is :keep {
+      @state = step.next
+      @keep(byte)
+      at += 1 + @keep_run(input[at + 1..])
+    } else if step.only_accents(has_markup) {
       at += @accent_run(input[at..])
     } else {
       at += @act(step, byte, write, report)
-      if step.action is :keep { at += @keep_run(input[at..]) }
     }
   }
 }
@@ -152,7 +156,8 @@ inline fn Translator.act<E>(
   report: fn(Report),
 ) -> Size {
   proved require @model().is_sound() and @output.room() >= max_action_bytes
-  proved require step == @state.step(byte) and step.action is not :accent
+  proved require step == @state.step(byte)
+  proved require step.action is not :keep and not step.only_accents(@config.has_markup)
   claim never panics except [counts.add]
   claim if succeeds { @model() == (old self).model().act(byte) }
   claim if succeeds { result == Int(not step.action.leaves_byte()) }
@@ -164,13 +169,12 @@ inline fn Translator.act<E>(
   @state = step.next
   match step.action {
     :leave => return 0
-    :keep => @keep(byte)
+    :keep | :accent => never  // `scan` takes these, in runs.
     :keep_margin => {
       @output.put(byte)
       @line.column = 1
       @line.awaited = columns.nothing
     }
-    :accent => never
     :begin_token => @begin_token(byte)
     :begin_character => {
       @begin_token(byte)
@@ -314,13 +318,13 @@ fn Translator.keep_run(edit self, input: [u8]) -> Size {
 
 fn Translator.accent_run(edit self, input: [u8]) -> Size {
   proved require @state is :text and @line.held.bytes() == [] and @output.room() >= max_action_bytes
-  proved require input.size > 0 and @state.step(input[0]).action is :accent
+  proved require input.size > 0 and @state.step(input[0]).only_accents(@config.has_markup)
   claim 0 < result <= input.size
   claim @model().read_all(input[result..]) == (old self).model().read_all(input)
   claim if (old self).model().is_sound() { @model().is_sound() }
 
   has_markup = @config.has_markup
-  taken = @output.accent_while(input, byte => syntax.is_only_accented(byte, has_markup))
+  taken = @output.accent_while(input, byte => State.text.step(byte).only_accents(has_markup))
   proof model.reads_accented_run((old self).model(), input[..taken])
   proof model.reads_in_two((old self).model(), input, taken)
   @pass_ascii(taken)
@@ -346,12 +350,12 @@ fn Translator.begin_token(edit self, byte: u8) {
 }
 
 fn Translator.hold<E>(edit self, byte: u8, write: fn([u8]) fails E) {
-  proved require @line.held.bytes().size < held.capacity
+  proved require @config.has_markup and @line.held.bytes().size < held.capacity
   claim if succeeds { @model() == (old self).model().hold(byte) }
 
   @line.held.push(byte)
   @pass_ascii(1)
-  if not @config.has_markup or @line.held.is_too_long() { @release(write) }
+  if @line.held.is_too_long() { @release(write) }
 }
 
 fn Translator.release<E>(edit self, write: fn([u8]) fails E) {
@@ -452,7 +456,7 @@ fn Translator.close_choice(edit self, report: fn(Report)) {
   @nesting.close()
 }
 
-fn Translator.pad<E>(edit self, write: fn([u8]) fails E) {
+inline fn Translator.pad<E>(edit self, write: fn([u8]) fails E) {
   claim if succeeds { @model() == (old self).model().pad() }
   claim if succeeds { @output.room() >= max_action_bytes }
 
