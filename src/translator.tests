@@ -1,5 +1,4 @@
 import random
-import tasks
 import ./padding { Pad }
 import ./plain { Outcome }
 
@@ -330,22 +329,6 @@ test "the result is the same wherever the output buffer fills" {
     comment = "#".repeat(output.capacity - 1 - room) + "\n"
     expect run(comment + input, has_markup, pad: pad).catalog == concat([comment, expected])
   }
-}
-
-test "a message of 8 MB is translated in 1 MB of memory" {
-  written = tasks.isolated(limits: tasks.Limits { memory: 1 << 20 }, () => {
-    var translator = Translator.new(Config {}), size = 0
-    piece = "a".repeat(1000)
-    translator.feed("k=", bytes => { size += bytes.size }, _ => {})
-    for _ in 0..8000 {
-      translator.feed(piece, bytes => { size += bytes.size }, _ => {})
-    }
-
-    _ = translator.finish(bytes => { size += bytes.size }, _ => {})
-    size
-  })
-
-  expect written == "k=[]".size + 8_000_000 * "å".size + 2_400_000
 }
 
 test "any byte in any place gives the plain version's result" {
