@@ -10,6 +10,17 @@ fn with_tool(scene: fn()) {
   )
 }
 
+fn lines(texts: [Str]) -> Text { texts.join("\n") + "\n" }
+
+// For memory.tests, this runs all of the program but its command line, and says if it reported.
+pub fn translate_stdin(has_markup: Bool) -> Bool {
+  var reporter = Reporter { source: "-" }
+  _ = translate(none, Config { has_markup }, edit reporter)
+  reporter.has_reported
+}
+
+// Input, output and exit codes.
+
 test "a catalog comes from a file or standard input" with scenarios {
   with_tool(() => {
     expected = CommandResult { stdout: "ok = [ÖĶ~~]\n" }
@@ -18,6 +29,54 @@ test "a catalog comes from a file or standard input" with scenarios {
     expect run_command("-", input: "ok = OK\n") == expected
   })
 }
+
+test "line breaks, byte order marks, comments, blanks and escapes are kept" with scenarios {
+  escapes = `\{\}\#\\\n\t\u0053`
+  input = "\u{FEFF}a = 1\r\n\n  # a \{note\r\tb.c-d\t=\tOK \n\u{FEFF}e={escapes}"
+  stdout = "\u{FEFF}a = [1~]\r\n\n  # a \{note\r\tb.c-d\t=\t[ÖĶ ~~~]\n\u{FEFF}e=[{escapes}~~~~~~~]"
+  with_tool(() => {
+    expect run_command("", input: input) == CommandResult { stdout }
+  })
+}
+
+test "a missing file or a wrong command line exits with 2" with scenarios {
+  with_tool(() => {
+    expect run_command("x")
+      == CommandResult { exit_code: 2, stderr: "pseudoloc: \"x\": no such file or folder\n" }
+    expect run_command("good bad").exit_code == 2
+    expect run_command("--help").stdout.contains("usage")
+  })
+}
+
+test "output and reports don't wait for the end of the input" with scenarios {
+  with_tool(() => {
+    process = start_command("")
+    process.type_text("=\nok = O")
+    expect becomes_true(1s, () => process.stdout() == "=\nok = [Ö")
+    expect becomes_true(1s, () => process.stderr() == "-:1:1: expected a key\n")
+    process.close_input()
+    expect process.wait_for_exit(1s) == 1
+  })
+}
+
+test "a reader that goes away ends the tool with 141" with scenarios {
+  with_tool(() => {
+    process = start_command("good")
+    process.close_output()
+    expect process.wait_for_exit(1m) == 141
+  })
+}
+
+test "problems that were found are still reported if the output is lost" with scenarios {
+  with_tool(() => {
+    process = start_command("bad")
+    process.close_output()
+    expect process.wait_for_exit(1m) == 141
+    expect process.stderr() == "bad:1:4: expected '=' after the key\n"
+  })
+}
+
+// Reports.
 
 test "malformed lines are reported, and the whole catalog is still written" with scenarios {
   with_tool(() => {
@@ -28,17 +87,6 @@ test "malformed lines are reported, and the whole catalog is still written" with
     }
 
     expect run_command("", input: "=").stderr == "-:1:1: expected a key\n"
-  })
-}
-
-fn lines(texts: [Str]) -> Text { texts.join("\n") + "\n" }
-
-test "line breaks, byte order marks, comments, blanks and escapes are kept" with scenarios {
-  escapes = `\{\}\#\\\n\t\u0053`
-  input = "\u{FEFF}a = 1\r\n\n  # a \{note\r\tb.c-d\t=\tOK \n\u{FEFF}e={escapes}"
-  stdout = "\u{FEFF}a = [1~]\r\n\n  # a \{note\r\tb.c-d\t=\t[ÖĶ ~~~]\n\u{FEFF}e=[{escapes}~~~~~~~]"
-  with_tool(() => {
-    expect run_command("", input: input) == CommandResult { stdout }
   })
 }
 
@@ -130,6 +178,8 @@ test "after an extra brace a name may be taken for text, and the line is reporte
   })
 }
 
+// The --markup option.
+
 test "--markup copies tags and entities" with scenarios {
   input = lines([
     `terms = <a href="{url}" title='Café > "menu'>Terms</a><br/>`,
@@ -186,6 +236,8 @@ test "mistakes in tags are reported" with scenarios {
     expect run_command("--markup", input: input) == CommandResult { exit_code: 1, stdout, stderr }
   })
 }
+
+// The --pad option.
 
 test "--pad chooses the padding, which isn't accented, and leaves a ~ of text" with scenarios {
   input = lines([
@@ -265,48 +317,4 @@ test "--pad refuses what isn't one code point" with scenarios {
     refused = run_command("--pad {value}", input: "save = Save\n")
     expect refused.exit_code == 2 and refused.stdout == "" and refused.stderr.contains("--pad")
   })
-}
-
-test "a missing file or a wrong command line exits with 2" with scenarios {
-  with_tool(() => {
-    expect run_command("x")
-      == CommandResult { exit_code: 2, stderr: "pseudoloc: \"x\": no such file or folder\n" }
-    expect run_command("good bad").exit_code == 2
-    expect run_command("--help").stdout.contains("usage")
-  })
-}
-
-test "output and reports don't wait for the end of the input" with scenarios {
-  with_tool(() => {
-    process = start_command("")
-    process.type_text("=\nok = O")
-    expect becomes_true(1s, () => process.stdout() == "=\nok = [Ö")
-    expect becomes_true(1s, () => process.stderr() == "-:1:1: expected a key\n")
-    process.close_input()
-    expect process.wait_for_exit(1s) == 1
-  })
-}
-
-test "a reader that goes away ends the tool with 141" with scenarios {
-  with_tool(() => {
-    process = start_command("good")
-    process.close_output()
-    expect process.wait_for_exit(1m) == 141
-  })
-}
-
-test "problems that were found are still reported if the output is lost" with scenarios {
-  with_tool(() => {
-    process = start_command("bad")
-    process.close_output()
-    expect process.wait_for_exit(1m) == 141
-    expect process.stderr() == "bad:1:4: expected '=' after the key\n"
-  })
-}
-
-// For memory.tests, this runs all of the program but its command line, and says if it reported.
-pub fn translate_stdin(has_markup: Bool) -> Bool {
-  var reporter = Reporter { source: "-" }
-  _ = translate(none, Config { has_markup }, edit reporter)
-  reporter.has_reported
 }
