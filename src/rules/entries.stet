@@ -7,10 +7,9 @@ import /src/keywords
 import /src/model { Model, Nesting, Outcome, Scope, reads_joined, reads_kept_run, fresh, translate }
 import /src/padding { Pad }
 import /src/syntax { State }
-import ./braces { byte_order_mark }
 import ./grammar {
-  Branch, Entry, Head, Part, Quote, Spaced, characters, has_other, is_blank, is_category,
-  is_name_byte, padded, quote_after, source_of, source_of_branches, source_of_offset,
+  Branch, Entry, Head, Part, Quote, Spaced, byte_order_mark, characters, has_other, is_blank,
+  is_category, is_name_byte, padded, quote_after, source_of, source_of_branches, source_of_offset,
   source_of_style, stays_in_tag, visible_length,
 }
 import ./lines { is_line_break }

@@ -5,6 +5,9 @@ import /src/config { Config }
 import /src/growth
 import /src/padding { Pad }
 
+// Any line may begin with this.
+pub const byte_order_mark: [u8] = [0xEF, 0xBB, 0xBF]
+
 // A key, a name, a kind or a selector, with the spaces and tabs around it.
 pub spec data Spaced { before: List<u8>, word: List<u8>, after: List<u8> }
 
