@@ -20,13 +20,13 @@ pub proof fn entries_are_translated(config: Config, mark: [u8], entry: Entry) {
   claim translate(config, mark + entry.source())
     == Outcome { catalog: mark + entry.translated(config).source(), reports: [] }
 
-  head = mark + entry.key.source() + ['='] + entry.blanks
+  start = mark + entry.key.source() + ['='] + entry.blanks
   message = source_of(entry.message)
-  before = fresh(config).read_all(head)
+  before = fresh(config).read_all(start)
   opened = Model { ..before.write("["), state: :text }
-  reads_head(config, mark, entry)
-  reads_joined(fresh(config), head, message)
-  prove mark + entry.source() == head + message
+  reads_up_to_message(config, mark, entry)
+  reads_joined(fresh(config), start, message)
+  prove mark + entry.source() == start + message
   prove before.read_all(message).read('\n') == opened.read_all(message).read('\n') by {
     if message.size > 0 { prove before.read(message[0]) == opened.read(message[0]) }
   }
@@ -39,7 +39,7 @@ pub proof fn entries_are_translated(config: Config, mark: [u8], entry: Entry) {
   prove source_of(entry.translated(config).message)
     == ['['] + accented(config, entry.message, false) + padding + [']']
   prove opened.read_all(message).read('\n').catalog
-    == head + ['['] + accented(config, entry.message, false) + padding + [']', '\n']
+    == start + ['['] + accented(config, entry.message, false) + padding + [']', '\n']
 }
 
 // A blank line or a comment is copied, and never reported.
@@ -150,11 +150,11 @@ proof fn reads_comment(from: Model, text: [u8]) {
   if text.size > 0 { reads_comment(from.read(text[0]), text[1..]) }
 }
 
-proof fn reads_head(config: Config, mark: [u8], entry: Entry) {
+proof fn reads_up_to_message(config: Config, mark: [u8], entry: Entry) {
   require mark == [] or mark == byte_order_mark, entry.is_well_formed(config.has_markup)
 
-  spec head = mark + entry.key.source() + ['='] + entry.blanks
-  claim copies(fresh(config), head) and fresh(config).read_all(head).state is :before_message
+  spec start = mark + entry.key.source() + ['='] + entry.blanks
+  claim copies(fresh(config), start) and fresh(config).read_all(start).state is :before_message
 
   key = entry.key.source()
   marked = fresh(config).read_all(mark)
@@ -223,14 +223,17 @@ proof fn reads_keyword(from: Model, word: [u8]) {
   }
 }
 
-// Up to the end of the kind's word.
-proof fn reads_to_kind(from: Model, head: Head) {
+// A head's bytes, up to the start of its kind's word and up to the end of it.
+spec fn up_to_kind(head: Head) -> [u8] { ['{'] + head.name.source() + [','] + head.kind.before }
+spec fn through_kind(head: Head) -> [u8] { up_to_kind(head) + head.kind.word }
+
+proof fn reads_through_kind(from: Model, head: Head) {
   require is_between_parts(from),
     from.nesting.depth < 64,
     head.is_well_formed(),
     head.kind.is_name()
 
-  spec start = ['{'] + head.name.source() + [','] + head.kind.before + head.kind.word
+  spec start = through_kind(head)
   spec to = from.read_all(start)
   claim wrote(from, to, start) and to.state is :kind and to.around_placeholder == from.state
   claim to.nesting == from.nesting.open(from.column)
@@ -243,7 +246,7 @@ proof fn reads_to_kind(from: Model, head: Head) {
   reads_kept_run(named.read(','), head.kind.before)
   reads_keyword(named.read(',').read_all(head.kind.before), head.kind.word)
   reads_around(from, ['{'] + head.name.source(), ',', head.kind.before)
-  reads_joined(from, ['{'] + head.name.source() + [','] + head.kind.before, head.kind.word)
+  reads_joined(from, up_to_kind(head), head.kind.word)
 }
 
 proof fn reads_opening(from: Model) {
@@ -258,7 +261,7 @@ proof fn reads_opening(from: Model) {
 spec fn after_head(from: Model, head: Head) -> Model {
   claim result.config == from.config
 
-  start = ['{'] + head.name.source() + [','] + head.kind.before + head.kind.word
+  start = through_kind(head)
   Model { ..from.read_all(start), state: :after_kind }.end_kind().read_all(head.kind.after)
 }
 
@@ -279,9 +282,9 @@ proof fn reads_kind(from: Model, head: Head, next: u8) {
       and to.nesting == opened.begin_choice(choice_of(head))
   }
 
-  start = ['{'] + head.name.source() + [','] + head.kind.before + head.kind.word
+  start = through_kind(head)
   after = head.kind.after
-  reads_to_kind(from, head)
+  reads_through_kind(from, head)
   keywords.recognizes_whole_words(head.kind.word)
   prove head.source() == start + after
   reads_joined(from, start, after)
@@ -508,7 +511,7 @@ proof fn reads_placeholder(from: Model, name: Spaced) {
   reads_joined(from, ['{'] + name.source(), ['}'])
 }
 
-proof fn reads_hidden_utf8(from: Model, bytes: [u8]) {
+proof fn reads_utf8_in_style_or_tag(from: Model, bytes: [u8]) {
   require from.state is :style or from.state.place() is :tag
   require grammar.is_character(bytes), bytes.size > 1
   claim copies(from, bytes) and from.read_all(bytes).state == from.state
@@ -525,7 +528,7 @@ proof fn reads_style(from: Model, style: [Part]) {
     so_far = from.read_all(source_of(earlier))
     reads_style(from, earlier)
     if last.source().size > 1 {
-      reads_hidden_utf8(so_far, last.source())
+      reads_utf8_in_style_or_tag(so_far, last.source())
     } else {
       reads_kept_run(so_far, last.source())
     }
@@ -609,7 +612,7 @@ spec fn state_in(quote: Quote) -> State {
   }
 }
 
-proof fn reads_hidden_escape(from: Model, bytes: [u8]) {
+proof fn reads_escape_in_tag(from: Model, bytes: [u8]) {
   require from.state.place() is :tag, grammar.is_escape(bytes)
   claim passes_over(from, ['\\'] + bytes)
 
@@ -630,14 +633,14 @@ proof fn reads_last_in_tag(from: Model, start: [Part]) {
   if last is :number_sign { reads_kept_run(from, "#") }
   if last is :character(bytes) {
     if bytes.size > 1 {
-      reads_hidden_utf8(from, bytes)
+      reads_utf8_in_style_or_tag(from, bytes)
     } else {
       prove from.read(bytes[0])
         == Model { ..from.keep(bytes[0]), state: state_in(quote_after(start)) }
     }
   }
 
-  if last is :escape(bytes) { reads_hidden_escape(from, bytes) }
+  if last is :escape(bytes) { reads_escape_in_tag(from, bytes) }
   if last is :placeholder(name) { reads_placeholder(from, name) }
   if last is :formatted(head, style) { reads_formatted(from, head, style) }
 }
