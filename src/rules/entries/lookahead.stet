@@ -1,6 +1,6 @@
 // The part of entries.stet's proof that's about bytes that are held back, as they may be markup.
 import /src/model { Model }
-import ./grammar { Part, ends_entity, entity_start, is_entity_byte, makes_entity, opens_tag }
+import ../grammar { Part, ends_entity, entity_start, is_entity_byte, makes_entity, opens_tag }
 
 // The model once what it holds has turned out to be text.
 pub spec fn settled(current: Model) -> Model {
