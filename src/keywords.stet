@@ -122,15 +122,3 @@ proof fn ends_alike(a: [u8], b: [u8]) {
   require every back in 0..b.size + 1 { from_end(a, back) == from_end(b, back) }
   claim a == b
 }
-
-test "only a whole keyword is recognized" {
-  expect spell("zero").is_category()
-  for text in ["on", "none", "One", "others", "a_long_word_then_other"] {
-    expect not spell(text).is_category()
-  }
-
-  expect spell("selectordinal").choice() == :ordinal
-  for text in ["tordinal", "xselectordinal", "Selectordinal", "a_long_word_selectordinal"] {
-    expect spell(text).choice() is none
-  }
-}

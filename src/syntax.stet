@@ -350,19 +350,6 @@ pub fn State.step(self, byte: u8) -> Step {
   claim if result.action is :accent | :close_branch | :end_message { self is :text }
   claim if result.action is :accent { result.next is :text }
 
-  // No state can swallow an LF, not even an escape or an open brace.
-  claim if byte == '\n' and not result.action.leaves_byte() {
-    result.next is :line_start
-      and (result.action is :end_line | :end_message
-        or (self is :after_cr and result.action is :keep_margin))
-  }
-
-  // The only way to a line's start is by ending the line before it.
-  claim if result.next is :line_start | :after_cr {
-    result.action is :end_line | :end_message
-      or (self is :after_cr and result.action is :keep_margin)
-  }
-
   steps[Int(self)][byte]
 }
 

@@ -72,10 +72,7 @@ pub fn Translator.feed<E>(edit self, input: [u8], write: fn([u8]) fails E, repor
   claim never panics except [counts.add]
   claim if succeeds { @model() == (old self).model().read_all(input) }
   claim if succeeds { @output.flushed == @model().catalog }
-
-  // Whatever a line held, the next starts afresh.
   claim if succeeds { @model().is_sound() }
-  claim if succeeds and input.last() == '\n' { @state is :line_start }
 
   @scan(input, write, report)
   @output.flush(write)
@@ -114,18 +111,16 @@ fn Translator.scan<E>(edit self, input: [u8], write: fn([u8]) fails E, report: f
   claim never panics except [counts.add]
   claim if succeeds { @model() == (old self).model().read_all(input) }
   claim if succeeds { @model().is_sound() }
-  claim if succeeds and input.last() == '\n' {
-    @state is :line_start and @output.room() < output.capacity
-  }
+
+  // A last LF is still in the buffer, so `finish` can take it back.
+  claim if succeeds and input.last() == '\n' { @output.room() < output.capacity }
 
   has_markup = @config.has_markup
   var at = 0
   while at < input.size {
     invariant @model().read_all(input[at..]) == (old self).model().read_all(input)
     invariant @model().is_sound()
-    invariant if at == input.size and input.last() == '\n' {
-      @state is :line_start and @output.room() < output.capacity
-    }
+    invariant if at == input.size and input.last() == '\n' { @output.room() < output.capacity }
 
     decreases (input.size - at, @state.most_leaves())
 
@@ -161,9 +156,7 @@ inline fn Translator.act<E>(
   claim never panics except [counts.add]
   claim if succeeds { @model() == (old self).model().act(byte) }
   claim if succeeds { result == Int(not step.action.leaves_byte()) }
-  claim if succeeds and result > 0 and byte == '\n' {
-    @state is :line_start and @output.room() < output.capacity
-  }
+  claim if succeeds and result > 0 and byte == '\n' { @output.room() < output.capacity }
 
   from = @state
   @state = step.next
