@@ -1,28 +1,50 @@
 # pseudoloc
 
-Makes an app's messages longer and accented, so that you can see which screens will break before
-real translations arrive. Text with no accents isn't in the catalog, unless `--markup` took it for
-part of a tag, and a missing `]` was cut off.
+pseudoloc is a command that shows you which of an app's screens will break before real translations
+arrive. It reads the app's message catalog, and writes a test catalog in which every message is
+accented, made longer and put in brackets. Keys, placeholders and plurals still work as they did.
 
-    stet build -o tmp/pseudoloc
-    tmp/pseudoloc demo/photos.messages > tmp/test.messages
+Run your app with the test catalog, and look at its screens. A message with no closing `]` was cut
+off. Text with no accents isn't in the catalog, unless `--markup` took it for part of a tag.
 
-With no file, or `-`, it reads standard input, which reports call `-`. With `--markup`, it keeps tags
-and entities as they are. These lines of the demo
+## Running it
 
+The demo catalog, demo/photos.messages, has one line that's broken on purpose:
+
+    # A photo app
     save = Save
     welcome = Welcome back, {name}!
+    shared = Shared {n, plural, =0 {nothing} one {# photo} other {# photos with {friend}}}
+    hint = Type \{date\} to add today's date.\nTry it!
     broken = Goodbye, {name
+    quit = Quit
+    taken = {who, select, me {You} other {{name}}} took this on {day, date, MMM d}
+    help = Read the <a href="{url}">tips &amp; tricks</a>
 
-become
+Build the command, and give it that catalog:
 
+    stet build -o tmp/pseudoloc
+    tmp/pseudoloc demo/photos.messages
+
+The second command prints the test catalog on standard output:
+
+    # A photo app
     save = [Šåṽé~~~~]
     welcome = [Ŵéļçöṁé ƀåçķ, {name}!~~~~~~~ ~~~]
+    shared = [Šĥåŕéď {n, plural, =0 {ñöţĥîñĝ~~~~~~~} one {# þĥöţö~~~~~~} other {# þĥöţöš ŵîţĥ {friend}~~~~~~~ ~~~}}~~~~~~~]
+    hint = [Ţýþé \{ďåţé\} ţö åďď ţöďåý'š ďåţé.\nŢŕý îţ!~~~~~~~ ~~~~~~~ ~~~~]
     broken = [Ĝööďƀýé, {name
+    quit = [Ǫûîţ~~~~]
+    taken = [{who, select, me {Ýöû~~~} other {{name}}} ţööķ ţĥîš öñ {day, date, MMM d}~~~~~~~ ~~~]
+    help = [Ŕéåď ţĥé <å ĥŕéƒ="{url}">ţîþš &åṁþ; ţŕîçķš</å>~~~~~~~ ~~~~~~~ ~~~~]
 
-and standard error gets
+It also reports the broken line on standard error, by its line and column:
 
     demo/photos.messages:6:19: this '{' is never closed
+
+To save the test catalog, add `> tmp/test.messages`. To keep tags and entities as they are, such as
+those in the last message, add `--markup`. With no file, or with `-`, the command reads standard
+input, which reports call `-`.
 
 It exits with 0 if all is well, 1 if a line was malformed (the whole catalog is still written), 2
 for a wrong command line or unreadable input, and 3 if the output couldn't be written. If the
@@ -30,9 +52,13 @@ output's reader goes away, as with `| head`, it stops quietly with 141.
 
 ## Choosing the padding
 
-A `~` is thin and low. To try wide or tall letters, give `--pad C`, where C is any one code point,
-such as `W` or `語`. With `--pad W`, `save = Save` becomes `save = [ŠåṽéWWWW]`. C counts 1, isn't
-accented, and changes nothing but the padding. Any other value is a wrong command line.
+Messages are padded with `~`. Every eighth character of padding is a space instead, so that it can
+wrap, but that never replaces the last.
+
+A `~` is thin and low. To try wide or tall letters, give `--pad C`, where C is any one code point of
+UTF-8, such as `W` or `語`, or even a space or a control character. Any other value is a wrong command
+line. With `--pad W`, `save = Save` becomes `save = [ŠåṽéWWWW]`. C counts as one character, isn't
+accented, and changes nothing but the padding.
 
 Where C could be read as syntax, the test catalog has an escape, which the app shows as C:
 - `{`, `}`, `#`, `\`, LF and CR are always written `\{`, `\}`, `\#`, `\\`, `\n` and `\u000D`.
@@ -80,8 +106,9 @@ its end for its own visible length:
 |-|-|-|-|-|-|-|-|
 | Characters added | As many again | 11 | 14 | 17 | 20 | 21 | 30%, rounded up |
 
-A malformed line is reported for its first mistake, and then for each brace that it leaves open. It's
-translated as far as the mistake, and the rest is copied, with no closing bracket.
+A malformed line is reported for its first mistake, and then for each brace that it leaves open, up
+to the outermost 64. It's translated as far as the mistake, and the rest is copied, with no closing
+bracket.
 
 Each `}` closes the nearest open `{`. So if a `}` is missing inside a choice, the brace that's
 reported is the choice's own.
@@ -99,54 +126,56 @@ reported is the choice's own.
 - Catalogs that are joined each need a last line break.
 - A catalog that changes during a run can give a mix of old and new, with no report.
 
-## What's checked
+## What is proved
 
-**Proved.** These rules hold with and without `--markup`, for every `--pad`, and however the input
-is cut into pieces, unless a read or a write fails. They're proved in src/rules/ of a simple model,
-src/model.stet, and the translator is proved to write and report just what that model does.
+`stet prove` proves the rules below for every catalog. They hold with and without `--markup`, for
+every `--pad`, and whether the input arrives all at once or in pieces, unless a read or a write fails.
+
 - A well-formed line is never reported. A comment or a blank line is copied, and a message is
-  bracketed, accented and still well formed (entries.stet and well_formed.stet, by the grammar in
-  grammar.stet).
-- Its key, names, kinds, offsets, styles, selectors and escapes come through byte for byte, with no
-  padding inside them. With `--markup`, so do its tags and entities.
-- Each branch of any choice in it grows by exactly the table's amount for its own visible length.
+  bracketed, accented and still well formed.
+- In a well-formed line, the key, the placeholders, the formatted values, the escapes and all of a
+  choice but its branches come through byte for byte, with no padding inside them. With `--markup`,
+  so do the tags and entities.
+- A well-formed message, and each branch in it, grows by exactly the table's amount for its own
+  visible length, not counting the brackets. The table adds between 30% and 100%, and never adds less
+  to a longer text.
 - On a malformed line, the key is copied as it is, and so is the rest of the line once a mistake is
-  found. So are the names and selectors, up to the first missing or extra brace (braces.stet).
+  found. So are the names and selectors, up to the first missing or extra brace.
 - Outside comments, each brace that a line leaves open is reported once, at the line and column
   where it opened, up to the outermost 64. That's so even if the line isn't UTF-8. No other brace is
-  called unclosed (braces.stet).
-- Whatever a line holds, even an unfinished tag, quote, entity or style, the lines after it get the
-  output and the reports that they'd get alone, apart from their line numbers. Line breaks are kept
-  (lines.stet).
+  called unclosed.
+- No line can damage another. Whatever it holds, even an unfinished tag, quote, entity or style, the
+  lines after it get the output and the reports that they'd get alone, apart from their line numbers.
+  Each line keeps its line break.
 - Padding is the chosen character, or an escape for it. Every eighth is a space instead, unless
-  it's the last. A `~` is never escaped (pads.stet).
+  it's the last. A `~` is never escaped.
 - `--pad` changes only the padding's character, even in a malformed catalog. The reports, the amount
-  and place of the padding, and all the other bytes stay the same (pads.stet).
-
-These are proved of the code itself:
-- No input makes the program panic, unless a count of lines, columns, characters or braces passes
-  2^56. That's checked at run time.
-- The translator gets through any input, and takes no more memory once it has started. Less than
-  32 KB of reports is left waiting to be printed.
-- The padding table adds between 30% and 100%, and never adds less to a longer text.
-- The check for a keyword, such as `plural`, accepts no other word, however long. On a malformed
-  line, it's only tested that the check is given the whole word.
+  and place of the padding, and all the other bytes stay the same.
 - The check on `--pad`'s value accepts any one code point of UTF-8, and nothing else.
+- No catalog makes the program crash, unless it has more than 2^56 lines, characters or braces.
+- Translating never gets stuck, and takes no more memory once it has started. Less than 32 KB of
+  reports is left waiting to be printed.
 
-**Where the proofs stop.**
-- They're about a record that the translator keeps of its output and reports. `Output.flush` and
-  `Translator.send` are proved to record what they pass on. It's only tested that no other code
-  writes, reports or changes the record.
+## What is only tested
 
-**Only tested:**
-- Every malformed line is reported, with the right mistake at the right column. Apart from unclosed
-  braces, that's only compared with a separate plain translator, on generated messages and on every
-  one-byte change and cut of a sample that reaches every state. So are unclosed tags, and the text
-  before the mistake.
-- Which lookalike each letter gets. It's only proved to be one character that isn't ASCII.
-- The command line, the printing of the output and the reports, and the exit codes.
-- The whole program's memory, which stays under 512 KB while any one part of a catalog, or the lines
-  that are reported, grow to 2 MB.
+`stet test --scripts` checks the rest, on examples and on generated catalogs.
 
-Measured by hand, a message of 1 MB and one of 5 GB both take under 1 MB of memory, and a catalog of
-3 million short messages (273 MB) takes under a second.
+- Every malformed line is reported, with the right mistake at the right column, and is translated up
+  to that mistake. This includes an unclosed tag and a misspelled word such as `plural`. The tests
+  compare the program with a second, simpler one, on generated messages and on every one-byte change
+  to a sample of all the syntax.
+- Each letter gets the right lookalike. It's only proved to get one character that isn't ASCII.
+- The command reads its options, prints the test catalog and the reports and nothing else, and exits
+  with the right code. The proofs end where the catalog and the reports are handed over for printing.
+- The whole program's memory stays under 512 KB while any one part of a catalog, or the lines that
+  are reported, grow to 2 MB.
+
+When they were measured by hand, a message of 1 MB and one of 5 GB both took under 1 MB of memory,
+and a catalog of 3 million short messages (273 MB) took under a second.
+
+## Where the checks are
+
+The rules are proved in src/rules/ about a simple model, src/model.stet, and the real translator in
+src/translator.stet is proved to do just what that model does. In src/, translator.tests has worked
+examples, comparison.tests compares the translator with the simpler one in plain.tests, memory.tests
+limits its memory, and main.tests runs the whole command. The scripts in test/ run the built program.
