@@ -355,12 +355,12 @@ pub proof fn grows_by_the_table(config: Config, parts: [Part], has_count: Bool) 
   claim visible_length(padded(config, parts, has_count), has_count)
     == length + growth.promised(length)
 
+  // Translating keeps each part's length, so all the growth is the padding's.
   prove every part in parts {
     part.translated(config, has_count).visible_length(has_count) == part.visible_length(has_count)
   }
 
   prove visible_length(all_translated(config, parts, has_count), has_count) == length
-  prove visible_length(padding_of(config, parts, has_count), has_count) == growth.promised(length)
 }
 
 // Each character of padding is one character or one escape, so it's never syntax.

@@ -50,11 +50,8 @@ pub proof fn line_breaks_are_kept(config: Config, line: [u8], ending: [u8]) {
 
   last = fresh(config).read_all(line)
   counts_lines(config, line)
-  model.reading_keeps_it_sound(fresh(config), line)
   model.reads_joined(fresh(config), line, ending)
   whole_lines_end_afresh(config, line + ending)
-  line_break_is_last(last, '\n')
-  line_break_is_last(last, '\r')
   breaks_are_alike(last)
   prove last.read_all(ending)
     == if ending.size == 1 { last.read(ending[0]) } else { last.read('\r').read('\n') }
