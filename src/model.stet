@@ -297,6 +297,9 @@ pub spec fn Model.reject(self, problem: Problem, column: Int) -> Model {
 pub proof fn act_keeps_it_sound(model: Model, byte: u8) {
   require model.is_sound()
   claim model.act(byte).is_sound()
+
+  // Taking each action by itself makes this proof quicker.
+  cases model.state.step(byte).action
 }
 
 pub proof fn read_keeps_it_sound(model: Model, byte: u8) {
