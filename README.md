@@ -152,7 +152,7 @@ every `--pad`, and whether the input arrives all at once or in pieces, unless a 
 - `--pad` changes only the padding's character, even in a malformed catalog. The reports, the amount
   and place of the padding, and all the other bytes stay the same.
 - The check on `--pad`'s value accepts any one code point of UTF-8, and nothing else.
-- No catalog makes the program crash, unless it has more than 2^56 lines, characters or braces.
+- No catalog makes the program crash, unless a count of its lines, characters or braces passes 2^56.
 - Translating never gets stuck, and takes no more memory once it has started. Less than 32 KB of
   reports is left waiting to be printed.
 
@@ -166,7 +166,7 @@ every `--pad`, and whether the input arrives all at once or in pieces, unless a 
   to a sample of all the syntax.
 - Each letter gets the right lookalike. It's only proved to get one character that isn't ASCII.
 - The command reads its options, prints the test catalog and the reports and nothing else, and exits
-  with the right code. The proofs end where the catalog and the reports are handed over for printing.
+  with the right code. The proofs are about what it should print, and not the printing itself.
 - The whole program's memory stays under 512 KB while any one part of a catalog, or the lines that
   are reported, grow to 2 MB.
 
