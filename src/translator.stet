@@ -130,6 +130,8 @@ fn Translator.scan<E>(edit self, input: [u8], write: fn([u8]) fails E, report: f
     byte = input[at]
     step = @state.step(byte)
     @output.make_room(max_action_bytes, write)
+
+    // :keep is the commonest step, and it's measurably quicker here than in `act`.
     if step.action is :keep {
       @state = step.next
       @keep(byte)

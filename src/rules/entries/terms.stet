@@ -8,8 +8,7 @@ spec fn wrote(from: Model, to: Model, bytes: [u8]) -> Bool {
   to.catalog == from.catalog + bytes and to.reports == from.reports and to.held == from.held
 }
 
-// It copies these bytes, and may move on in the syntax. That's so of a piece of a part, like a
-// name.
+// It copies these bytes, and may move on in the syntax. That's so of a name or a keyword.
 spec fn copies(from: Model, bytes: [u8]) -> Bool {
   to = from.read_all(bytes)
   wrote(from, to, bytes)
